@@ -1,0 +1,73 @@
+// The number of qualified jurors that a mailing is expected to bring, as an exact fraction. Each
+// area's yield has its own denominator, so a few areas are enough to outgrow any fixed width.
+import big { Integer }
+
+// The fraction of an area's summonses that come back qualified.
+pub data Yield { qualified: Int, mailed: Int } where 0 <= qualified <= mailed and mailed >= 1
+
+// The sum of `counts[i] * yields[i]` over the first `n` areas is `numerator / denominator`, by the
+// school rule that a/b + c/d = (ad + cb) / bd.
+pub spec fn numerator(yields: [Yield], counts: [Int], n: Int) -> Int {
+  if n <= 0 or n > yields.size or n > counts.size { return 0 }
+  numerator(yields, counts, n - 1) * yields[n - 1].mailed
+    + counts[n - 1] * yields[n - 1].qualified * denominator(yields, n - 1)
+}
+
+pub spec fn denominator(yields: [Yield], n: Int) -> Int {
+  claim result >= 1
+
+  if n <= 0 or n > yields.size { 1 } else { denominator(yields, n - 1) * yields[n - 1].mailed }
+}
+
+// Whether sending `counts[i]` summonses to each area is expected to bring `jurors` or more.
+pub spec fn covers(yields: [Yield], counts: [Int], jurors: Int) -> Bool {
+  numerator(yields, counts, yields.size) >= jurors * denominator(yields, yields.size)
+}
+
+pub data Fraction { numerator: Integer, denominator: Integer }
+
+pub fn expected_jurors(yields: [Yield], counts: [Int]) -> Fraction {
+  require counts.size == yields.size
+  claim result.numerator.value() == numerator(yields, counts, yields.size)
+  claim result.denominator.value() == denominator(yields, yields.size)
+
+  var top = Integer.from_int(0), bottom = Integer.from_int(1)
+  for i, area in yields {
+    invariant top.value() == numerator(yields, counts, i)
+    invariant bottom.value() == denominator(yields, i)
+
+    top = top.mul_int(area.mailed).add(bottom.mul_int(counts[i]).mul_int(area.qualified))
+    bottom = bottom.mul_int(area.mailed)
+  }
+
+  Fraction { numerator: top, denominator: bottom }
+}
+
+pub fn Fraction.is_at_least(self, whole: Int) -> Bool {
+  claim result == (@numerator.value() >= whole * @denominator.value())
+
+  @numerator.compare(@denominator.mul_int(whole)) >= 0
+}
+
+// Returns the fraction in lowest terms, as in "7/2" or "3/1".
+pub fn Fraction.text(self) -> Text {
+  common = @numerator.magnitude.gcd(@denominator.magnitude).to_integer()
+  "{divide(@numerator, common)}/{divide(@denominator, common)}"
+}
+
+pub fn Fraction.rounded_down(self) -> Int {
+  divide(@numerator, @denominator).to_int() else panic("no mailing brings that many jurors")
+}
+
+fn divide(dividend: Integer, divisor: Integer) -> Integer {
+  (dividend.div_rem_floor(divisor) else panic("a denominator is never zero")).quotient
+}
+
+// More summonses never bring fewer jurors.
+pub proof fn more_brings_more(yields: [Yield], fewer: [Int], more: [Int], n: Int) {
+  require 0 <= n <= yields.size, fewer.size == yields.size, more.size == yields.size
+  require every i in 0..n { fewer[i] <= more[i] or yields[i].qualified == 0 }
+  claim numerator(yields, fewer, n) <= numerator(yields, more, n)
+
+  if n > 0 { more_brings_more(yields, fewer, more, n - 1) }
+}

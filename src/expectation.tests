@@ -1,0 +1,21 @@
+fn rate(qualified: Int, mailed: Int) -> Yield { Yield { qualified, mailed } }
+
+test "yields add up as fractions" {
+  expected = expected_jurors([rate(1, 3), rate(2, 4), rate(0, 9)], [10, 5, 100])
+  expect expected.text() == "35/6" and expected.rounded_down() == 5
+  expect expected.is_at_least(5) and not expected.is_at_least(6)
+}
+
+expect expected_jurors([], []).text() == "0/1"
+
+test "ten tenths are one juror, which floats would miss" {
+  expected = expected_jurors(List.filled(10, rate(1, 10)), List.filled(10, 1))
+  expect expected.text() == "1/1" and expected.is_at_least(1)
+}
+
+test "a sum that's too close to a whole juror for floats still falls short" {
+  n = 1_000_000_000_000
+  expected = expected_jurors([rate(n - 1, n), rate(1, n + 1)], [1, 1])
+  expect expected.text() == "1000000000000999999999999/1000000000001000000000000"
+  expect not expected.is_at_least(1) and expected.rounded_down() == 0
+}
