@@ -1,0 +1,98 @@
+// Shares summonses among areas by population, by Webster's method: every area is summoned at one
+// rate per resident, rounded to the nearest summons, until it runs out of addresses. Unlike the
+// largest remainder method, this never takes a summons from an area as the total grows, so the
+// smallest total that's enough can be found by bisection.
+//
+// The mailings form one sequence of *steps*, from nobody at step 0 to every address at `last_step`.
+// Each step raises one area's rate by one unit, with the areas taking turns, so it adds at most one
+// summons.
+
+pub const max_areas = 1_000
+pub const max_people = 100_000_000
+
+pub type Population = Int where 1 <= it <= max_people
+pub type Addresses = Int where 0 <= it <= max_people
+
+pub data Pool { population: Population, addresses: Addresses }
+
+// A rate counts summonses per this many residents. That's fine enough that two areas reach their
+// next summons at the same rate only if they tie exactly.
+const residents: i128 = 2 * max_people * max_people
+
+pub const last_step: i128 = residents * max_people * max_areas
+pub type Step = i128 where 0 <= it <= last_step
+type Turn = Int where 0 <= it < max_areas
+
+fn rate_at(step: Step, turn: Turn) -> i128 { (step + (max_areas - 1 - turn)) / max_areas }
+
+fn share(pool: Pool, rate: i128) -> Int {
+  require 0 <= rate <= residents * max_people
+
+  Int(min((rate * pool.population + residents / 2) / residents, pool.addresses))
+}
+
+pub fn counts_at(pools: [Pool], step: Step) -> List<Int> {
+  require pools.size <= max_areas
+  claim result.size == pools.size
+  claim every i, pool in pools { 0 <= result[i] <= pool.addresses }
+  claim every i, pool in pools { result[i] == share(pool, rate_at(step, i)) }
+  claim if step == 0 {
+    every count in result { count == 0 }
+  }
+
+  claim if step == last_step {
+    every i, pool in pools { result[i] == pool.addresses }
+  }
+
+  List.filled_by(pools.size, i => share(pools[i], rate_at(step, i)))
+}
+
+// Whether area `a` is summoned at no higher a rate than `b`, once each is allowed half a summons
+// for rounding.
+pub spec fn is_fair(a: Pool, to_a: Int, b: Pool, to_b: Int) -> Bool {
+  (2 * to_a - 1) * b.population <= (2 * to_b + 1) * a.population
+}
+
+// Whether that's so of every two areas, unless the second has run out of addresses.
+pub spec fn is_proportional(pools: [Pool], counts: [Int]) -> Bool {
+  counts.size == pools.size and every a in 0..pools.size {
+    every b in 0..pools.size {
+      counts[b] >= pools[b].addresses or is_fair(pools[a], counts[a], pools[b], counts[b])
+    }
+  }
+}
+
+pub proof fn every_step_is_proportional(pools: [Pool], step: Step) {
+  require pools.size <= max_areas
+  claim is_proportional(pools, counts_at(pools, step))
+
+  counts = counts_at(pools, step)
+  prove every a in 0..pools.size {
+    every b in 0..pools.size {
+      counts[b] >= pools[b].addresses or is_fair(pools[a], counts[a], pools[b], counts[b])
+    }
+  } by {
+    if counts[b] < pools[b].addresses {
+      close_rates_are_fair(
+        pools[a],
+        counts[a],
+        rate_at(step, a),
+        pools[b],
+        counts[b],
+        rate_at(step, b),
+      )
+    }
+  }
+}
+
+proof fn close_rates_are_fair(a: Pool, to_a: Int, rate_a: Int, b: Pool, to_b: Int, rate_b: Int) {
+  require rate_a <= rate_b + 1
+  require (2 * to_a - 1) * residents <= 2 * rate_a * a.population
+  require (2 * to_b + 1) * residents > 2 * rate_b * b.population
+  claim is_fair(a, to_a, b, to_b)
+
+  prove (2 * to_a - 1) * residents * b.population <= 2 * rate_a * a.population * b.population
+  prove (2 * to_b + 1) * residents * a.population > 2 * rate_b * b.population * a.population
+  prove rate_a * a.population * b.population <= (rate_b + 1) * a.population * b.population
+  prove 2 * a.population * b.population <= residents
+}
