@@ -71,3 +71,21 @@ pub proof fn more_brings_more(yields: [Yield], fewer: [Int], more: [Int], n: Int
 
   if n > 0 { more_brings_more(yields, fewer, more, n - 1) }
 }
+
+// One more summons, to the area `at`, brings at most one more juror.
+pub proof fn one_more_brings_at_most_one(yields: [Yield], fewer: [Int], more: [Int], at: Int, n: Int) {
+  require 0 <= n <= yields.size, fewer.size == yields.size, more.size == yields.size
+  require every i in 0..n { more[i] <= fewer[i] + if i == at { 1 } else { 0 } }
+  claim numerator(yields, more, n)
+    <= numerator(yields, fewer, n) + if 0 <= at < n { denominator(yields, n) } else { 0 }
+
+  if n > 0 { one_more_brings_at_most_one(yields, fewer, more, at, n - 1) }
+}
+
+pub proof fn nobody_brings_none(yields: [Yield], counts: [Int], n: Int) {
+  require 0 <= n <= yields.size, counts.size == yields.size
+  require every count in counts { count == 0 }
+  claim numerator(yields, counts, n) == 0
+
+  if n > 0 { nobody_brings_none(yields, counts, n - 1) }
+}

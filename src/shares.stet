@@ -96,3 +96,14 @@ proof fn close_rates_are_fair(a: Pool, to_a: Int, rate_a: Int, b: Pool, to_b: In
   prove rate_a * a.population * b.population <= (rate_b + 1) * a.population * b.population
   prove 2 * a.population * b.population <= residents
 }
+
+// The area whose rate goes up after this step.
+pub spec fn next_turn(step: Step) -> Int { step % max_areas }
+
+pub proof fn a_step_adds_at_most_one(pools: [Pool], step: Step) {
+  require pools.size <= max_areas, step < last_step
+  claim every i in 0..pools.size {
+    counts_at(pools, step + 1)[i]
+      <= counts_at(pools, step)[i] + if i == next_turn(step) { 1 } else { 0 }
+  }
+}
