@@ -1,9 +1,11 @@
 // The number of qualified jurors that a mailing is expected to bring, as an exact fraction. Each
 // area's yield has its own denominator, so a few areas are enough to outgrow any fixed width.
 import big { Integer }
+import json { Json }
 
 // The fraction of an area's summonses that come back qualified.
 pub data Yield { qualified: Int, mailed: Int } where 0 <= qualified <= mailed and mailed >= 1
+pub Yield is Json
 
 // The sum of `counts[i] * yields[i]` over the first `n` areas is `numerator / denominator`, by the
 // school rule that a/b + c/d = (ad + cb) / bd.

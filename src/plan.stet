@@ -1,0 +1,135 @@
+// A week's mailing plan, as it's served.
+import json { Json }
+import maps
+import ./allocation { Headcount }
+import ./expectation { Yield, covers }
+import ./shares { Addresses, Pool, Population, max_areas }
+
+// Its yield is none if it has never been mailed.
+pub data Area { name: Text, pool: Pool, yield: Yield? }
+
+pub data Line {
+  name: Text,
+  population: Population,
+  eligible_addresses: Addresses,
+  yield: Yield?,
+  summonses: Int,
+}
+
+pub type Status = covered | short
+
+// Why an area can't bring any more jurors.
+pub type Limit = no_history | nobody_qualified | out_of_addresses
+pub Limit is Json
+
+// Both maps are by the area's code.
+pub type Plan {
+  pub readonly headcount: Headcount,
+  pub readonly status: Status,
+  pub readonly total: Int,
+  pub readonly expected_qualified: Text,
+  pub readonly expected_qualified_rounded_down: Int,
+  pub readonly limiting_areas: Map<Text, Limit>,
+  pub readonly areas: Map<Text, Line>,
+}
+  claim @total == maps.sum(@areas, line => line.summonses)
+  claim every _, line in @areas { 0 <= line.summonses <= line.eligible_addresses }
+
+pub Plan is Json
+
+// No juror is counted on from an area with no history.
+fn yields_of(areas: Map<Text, Area>) -> List<Yield> {
+  claim result.size == areas.size
+  claim every i, area in areas.values() {
+    if area.yield is some(known) { result[i] == known } else { result[i].qualified == 0 }
+  }
+
+  areas.values().map(area => area.yield else Yield { qualified: 0, mailed: 1 })
+}
+
+fn pools_of(areas: Map<Text, Area>) -> List<Pool> { areas.values().map(area => area.pool) }
+
+pub spec fn Plan.counts(self) -> [Int] { @areas.values().map(line => line.summonses) }
+
+// The areas are by code. Where they tie for a summons, the earlier gets it.
+pub fn make(areas: Map<Text, Area>, headcount: Headcount) -> Plan {
+  require areas.size <= max_areas
+  claim result.headcount == headcount and result.areas.keys() == areas.keys()
+  claim every i in 0..areas.size {
+    result.areas.value_at(i).summonses <= areas.value_at(i).pool.addresses
+  }
+
+  claim result.counts() == allocation.allocate(pools_of(areas), yields_of(areas), headcount)
+  claim (result.status is :covered) == covers(yields_of(areas), result.counts(), headcount)
+
+  // A week is short only once every area has given all that it can, so each of them limits it.
+  claim if result.status is :short {
+    every code, _ in areas { result.limiting_areas.has(code) }
+  } else {
+    result.limiting_areas.is_empty()
+  }
+
+  yields = yields_of(areas)
+  counts = allocation.allocate(pools_of(areas), yields, headcount)
+  expected = expectation.expected_jurors(yields, counts)
+  is_covered = expected.is_at_least(headcount)
+  lines = lines_for(areas, counts)
+  Plan {
+    headcount,
+    status: if is_covered { :covered } else { :short },
+    total: Int(maps.sum(lines, line => line.summonses)),
+    expected_qualified: expected.text(),
+    expected_qualified_rounded_down: expected.rounded_down(),
+    limiting_areas: if is_covered { Map() } else { limits_of(areas) },
+    areas: lines,
+  }
+}
+
+fn lines_for(areas: Map<Text, Area>, counts: [Int]) -> Map<Text, Line> {
+  require counts.size == areas.size
+  claim result.size == areas.size
+  claim every i in 0..areas.size {
+    result.key_at(i) == areas.key_at(i)
+      and result.value_at(i) == line_for(areas.value_at(i), counts[i])
+  }
+
+  var lines = Map<Text, Line>()
+  for i in 0..areas.size {
+    invariant lines.size == i
+    invariant every j in 0..i {
+      lines.key_at(j) == areas.key_at(j)
+        and lines.value_at(j) == line_for(areas.value_at(j), counts[j])
+    }
+
+    prove every j in 0..i { areas.position(areas.key_at(j)) == j }
+      and areas.position(areas.key_at(i)) == i
+    prove not lines.has(areas.key_at(i))
+    lines[areas.key_at(i)] = line_for(areas.value_at(i), counts[i])
+  }
+
+  lines
+}
+
+fn line_for(area: Area, summonses: Int) -> Line {
+  Line {
+    name: area.name,
+    population: area.pool.population,
+    eligible_addresses: area.pool.addresses,
+    yield: area.yield,
+    summonses,
+  }
+}
+
+// Only for a short week, in which every area that yields anyone has run out of addresses.
+fn limits_of(areas: Map<Text, Area>) -> Map<Text, Limit> {
+  claim every code, _ in areas { result.has(code) }
+
+  var limits = Map<Text, Limit>()
+  for code, area in areas { limits[code] = limit_of(area) }
+  limits
+}
+
+fn limit_of(area: Area) -> Limit {
+  known = area.yield else return :no_history
+  if known.qualified == 0 { :nobody_qualified } else { :out_of_addresses }
+}
