@@ -5,8 +5,11 @@ import json { Json }
 import keys
 import sql { Row }
 import server/auth
-import server/http { Staff }
+import server/db { Tx }
+import server/http { MaybeStaff, SignedIn, Staff }
+import server/owned
 import server/tables
+import server/verbs
 
 // ## Callers
 
@@ -36,6 +39,36 @@ pub fn sign_in(request: http.SignInRequest, admin_token: keys.Key) -> auth.SignI
   })
 }
 
+pub type CourtKind {}
+pub CourtKind is auth.TenantKind { name = "court" }
+
+// Gives access to one court's rows.
+pub type Court = owned.TenantOf<CourtKind>
+
+// What a member does for a court. All of them may read its data.
+pub table Duty  | keeps_records: Bool | sets_headcounts: Bool {
+  clerk         | true                | false
+  scheduler     | false               | true
+  administrator | true                | true
+}
+
+pub Duty is Json
+pub Duty is Row
+
+data InCourt { court: Int }
+data Membership is Row { duty: Duty }
+
+// Someone who works for the court in the path. Anyone else gets 404, even if they're staff.
+pub check Member { court: Court }
+
+pub Member is verbs.Caller<Text> {
+  checks = ["member"]
+  fn admit(take by: SignedIn<Text>, given: InCourt, edit tx: Tx) -> Member {
+    (court, _) = Memberships.admit_in(edit tx, by.owner(), "{given.court}")
+    Member { court }
+  }
+}
+
 // ## Tables
 // Each has a line that says whose its rows are.
 
@@ -50,9 +83,6 @@ pub fn accounts_for_staff(staff: Staff<Text>) -> sql.Writable<Accounts, sql.Ever
   Accounts.whole().for_staff(staff)
 }
 
-pub type CourtKind {}
-pub CourtKind is auth.TenantKind { name = "court" }
-
 pub type Courts {}
 
 Courts is tables.OfTenant {
@@ -64,3 +94,28 @@ Courts is tables.OfTenant {
 pub fn courts_for_staff(staff: Staff<Text>) -> sql.Writable<Courts, sql.Everyone> {
   Courts.whole().for_staff(staff)
 }
+
+// Staff see every court, and others those that they work for.
+pub fn visible_courts(user: MaybeStaff<Text>) -> sql.Rows<Courts> {
+  if user.staff is some(staff) { return courts_for_staff(staff).read_only() }
+  Courts.readable_in(Memberships.tenants_of(user.caller.owner()))
+}
+
+pub type Memberships {}
+
+Memberships is tables.OfTenant {
+  Tenant = CourtKind
+  name = "membership"
+  tenant_column = "court_id"
+}
+
+Memberships is tables.Admits {
+  Row = Membership
+  member_column = "account_id"
+}
+
+pub fn memberships_for_staff(staff: Staff<Text>) -> sql.Writable<Memberships, sql.Everyone> {
+  Memberships.whole().for_staff(staff)
+}
+
+pub fn memberships(member: Member) -> sql.Rows<Memberships> { Memberships.readable(member.court) }

@@ -28,5 +28,16 @@ pub Migrations is db.Schema {
       "create_court",
       "create table court (id bigserial primary key, name text not null unique)",
     ),
+    db.step(
+      "create_membership",
+      """
+        create table membership (
+          court_id bigint not null references court,
+          account_id bigint not null references account,
+          duty text not null,
+          primary key (court_id, account_id));
+        create index membership_by_account on membership (account_id, court_id)
+        """,
+    ),
   ]
 }

@@ -75,9 +75,18 @@ pub proof fn more_brings_more(yields: [Yield], fewer: [Int], more: [Int], n: Int
 }
 
 // One more summons, to the area `at`, brings at most one more juror.
-pub proof fn one_more_brings_at_most_one(yields: [Yield], fewer: [Int], more: [Int], at: Int, n: Int) {
+pub proof fn one_more_brings_at_most_one(
+  yields: [Yield],
+  fewer: [Int],
+  more: [Int],
+  at: Int,
+  n: Int,
+) {
   require 0 <= n <= yields.size, fewer.size == yields.size, more.size == yields.size
-  require every i in 0..n { more[i] <= fewer[i] + if i == at { 1 } else { 0 } }
+  require every i in 0..n {
+    more[i] <= fewer[i] + if i == at { 1 } else { 0 }
+  }
+
   claim numerator(yields, more, n)
     <= numerator(yields, fewer, n) + if 0 <= at < n { denominator(yields, n) } else { 0 }
 

@@ -2,7 +2,7 @@
 import json
 import keys { FakeKeys }
 import server/db { Schema }
-import server/scenarios { TestClient, anonymous, as_user }
+import server/scenarios { Reply, TestClient, anonymous, as_user }
 import server/test_db
 
 with scenarios
@@ -21,15 +21,30 @@ fn with_token(name: Str, token: Str) -> TestClient {
 
 fn admin() -> TestClient { with_token("admin", admin_token) }
 
-fn add_member(name: Str) -> TestClient {
+fn add_account(name: Str) -> (Int, TestClient) {
   body = json.object().text("name", name).text("role", "member").finish()
   id = admin().post("/accounts", body).int_at("id")
-  with_token(name, admin().post("/accounts/{id}/token", "").text_at("token"))
+  (id, with_token(name, admin().post("/accounts/{id}/token", "").text_at("token")))
+}
+
+// Returns the court's path.
+fn add_court(name: Str) -> Text {
+  "/courts/{admin().post("/courts", json.object().text("name", name).finish()).int_at("id")}"
+}
+
+fn set_duty(court: Str, account: Int, duty: Str) -> Reply {
+  admin().put("{court}/members/{account}", json.object().text("duty", duty).finish())
+}
+
+fn hire(court: Str, name: Str, duty: Str) -> TestClient {
+  (id, client) = add_account(name)
+  expect set_duty(court, id, duty).status() == 204
+  client
 }
 
 test "only staff hand out tokens, and a new token ends the last one" {
   with_server(() => {
-    ann = add_member("ann")
+    (_, ann) = add_account("ann")
     expect ann.post("/accounts/2/token", "").status() == 403
     expect anonymous().post("/accounts/2/token", "").status() == 401
     expect admin().post("/accounts/2/token", "").status() == 201
@@ -39,9 +54,38 @@ test "only staff hand out tokens, and a new token ends the last one" {
 
 test "only staff add a court, and each has its own name" {
   with_server(() => {
-    expect add_member("ann").post("/courts", `{"name":"Superior"}`).status() == 403
+    expect add_account("ann").1.post("/courts", `{"name":"Superior"}`).status() == 403
     expect admin().post("/courts", `{"name":"Superior"}`).status() == 201
     expect admin().post("/courts", `{"name":"Superior"}`).status() == 409
     expect admin().post("/courts", `{"name":""}`).status() == 400
+  })
+}
+
+test "a court is open only to those who work for it" {
+  with_server(() => {
+    (court, other) = (add_court("Superior"), add_court("District"))
+    ann = hire(court, "ann", "clerk")
+    expect admin().get("/courts").int_at("items.size") == 2
+    expect ann.get("/courts").json_at("items") == `[{"id":1,"name":"Superior"}]`
+    expect ann.get("{court}/members").json_at("items") == `[{"account_id":2,"duty":"clerk"}]`
+    expect ann.get("{other}/members").status() == 404
+    expect admin().get("{court}/members").status() == 404
+
+    expect admin().delete("{court}/members/2").status() == 204
+    expect ann.get("{court}/members").status() == 404
+    expect admin().delete("{court}/members/2").status() == 404
+  })
+}
+
+test "only staff give someone a duty" {
+  with_server(() => {
+    court = add_court("Superior")
+    ann = hire(court, "ann", "clerk")
+    expect ann.put("{court}/members/2", `{"duty":"administrator"}`).status() == 403
+    expect set_duty(court, 2, "scheduler").status() == 204
+    expect ann.get("{court}/members").text_at("items.0.duty") == "scheduler"
+    expect set_duty(court, 2, "judge").status() == 400
+    expect set_duty(court, 9, "clerk").status() == 404
+    expect set_duty("/courts/9", 2, "clerk").status() == 404
   })
 }
