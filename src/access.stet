@@ -1,6 +1,7 @@
 // Who is calling, and which rows they may reach. A statement takes each table from one of these
 // functions, and the library adds the owner's condition, so a handler can't forget it.
 
+import error
 import json { Json }
 import keys
 import sql { Row }
@@ -59,13 +60,25 @@ data InCourt { court: Int }
 data Membership is Row { duty: Duty }
 
 // Someone who works for the court in the path. Anyone else gets 404, even if they're staff.
-pub check Member { court: Court }
+pub check Member { pub readonly court: Court }
 
 pub Member is verbs.Caller<Text> {
   checks = ["member"]
   fn admit(take by: SignedIn<Text>, given: InCourt, edit tx: Tx) -> Member {
     (court, _) = Memberships.admit_in(edit tx, by.owner(), "{given.court}")
     Member { court }
+  }
+}
+
+// A member who may change the court's areas and returns.
+pub check Clerk { court: Court }
+
+pub Clerk is verbs.Caller<Text> {
+  checks = ["member", "keeps_records"]
+  fn admit(take by: SignedIn<Text>, given: InCourt, edit tx: Tx) -> Clerk {
+    (court, found) = Memberships.admit_in(edit tx, by.owner(), "{given.court}")
+    if not found.duty.keeps_records { fail error.forbidden() }
+    Clerk { court }
   }
 }
 
@@ -119,3 +132,15 @@ pub fn memberships_for_staff(staff: Staff<Text>) -> sql.Writable<Memberships, sq
 }
 
 pub fn memberships(member: Member) -> sql.Rows<Memberships> { Memberships.readable(member.court) }
+
+pub type Areas {}
+
+Areas is tables.OfTenant {
+  Tenant = CourtKind
+  name = "area"
+  tenant_column = "court_id"
+}
+
+pub fn areas(court: Court) -> sql.Rows<Areas> { Areas.readable(court) }
+
+pub fn areas_to_change(clerk: Clerk) -> sql.Writable<Areas> { Areas.writable(clerk.court) }

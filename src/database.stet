@@ -39,5 +39,17 @@ pub Migrations is db.Schema {
         create index membership_by_account on membership (account_id, court_id)
         """,
     ),
+    db.step(
+      "create_area",
+      """
+        create table area (
+          court_id bigint not null references court,
+          code text collate "C" not null,
+          name text not null,
+          population bigint not null check (population >= 1),
+          eligible_addresses bigint not null check (eligible_addresses >= 0),
+          primary key (court_id, code))
+        """,
+    ),
   ]
 }

@@ -10,12 +10,14 @@ import server/db { Db, Tx }
 import server/http
 import ./access { Role }
 import ./accounts
+import ./areas
 import ./courts
 import ./database
 
 fn add_routes(edit router: http.Router<Text>) {
   accounts.add_routes(edit router)
   courts.add_routes(edit router)
+  areas.add_routes(edit router)
   router.health("/healthz", () => true)
 }
 

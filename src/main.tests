@@ -1,6 +1,7 @@
 // These tests run the real server beside an empty database, on a simulated network and clock.
 import json
 import keys { FakeKeys }
+import tasks
 import server/db { Schema }
 import server/scenarios { Reply, TestClient, anonymous, as_user }
 import server/test_db
@@ -87,5 +88,65 @@ test "only staff give someone a duty" {
     expect set_duty(court, 2, "judge").status() == 400
     expect set_duty(court, 9, "clerk").status() == 404
     expect set_duty("/courts/9", 2, "clerk").status() == 404
+  })
+}
+
+// ## Areas
+
+// A court, and its administrator.
+data Office { court: Text, client: TestClient }
+
+fn open_office(name: Str = "ann") -> Office {
+  court = add_court("{name}'s court")
+  Office { court, client: hire(court, name, "administrator") }
+}
+
+fn Office.get(self, path: Str) -> Reply { @client.get("{@court}/{path}") }
+
+fn Office.delete(self, path: Str) -> Int { @client.delete("{@court}/{path}").status() }
+
+fn Office.set_area(
+  self,
+  code: Str,
+  population: Int,
+  addresses: Int,
+  name: Str = "Somewhere",
+) -> Int {
+  body = json.object()
+    .text("name", name)
+    .int("population", population)
+    .int("eligible_addresses", addresses)
+  @client.put("{@court}/areas/{code}", body.finish()).status()
+}
+
+test "an area is added, changed and removed" {
+  with_server(() => {
+    office = open_office()
+    expect office.set_area("02134", 900, 400) == 204 and office.set_area("02134", 950, 0) == 204
+    expect office.get("areas").json_at("items")
+      == `[{"code":"02134","name":"Somewhere","population":950,"eligible_addresses":0}]`
+    expect office.delete("areas/02134") == 204 and office.delete("areas/02134") == 404
+  })
+}
+
+test "an area's numbers and code have to make sense" {
+  with_server(() => {
+    office = open_office()
+    expect office.set_area("a", 0, 0) == 400 and office.set_area("a", 10, -1) == 400
+    expect office.set_area("a", 100_000_001, 1) == 400
+    expect office.set_area("=1+1", 10, 1) == 404 and office.set_area("-1", 10, 1) == 404
+    expect office.get("areas").int_at("items.size") == 0
+  })
+}
+
+test "when two clerks add the last area that fits, only one does" {
+  with_server(() => {
+    office = open_office()
+    with db.Pool = db.new_pool(), db.Db = test_db.of_scene() {
+      _ = db.execute("insert into area select 1, n, 'x', 1, 1 from generate_series(1, 999) n")
+    }
+
+    expect tasks.map_index(2, i => office.set_area("new{i}", 10, 5)).sorted() == [204, 409]
+    expect office.set_area("7", 20, 5) == 204
   })
 }
