@@ -71,7 +71,7 @@ pub Member is verbs.Caller<Text> {
 }
 
 // A member who may change the court's areas and returns.
-pub check Clerk { court: Court }
+pub check Clerk { pub readonly court: Court }
 
 pub Clerk is verbs.Caller<Text> {
   checks = ["member", "keeps_records"]
@@ -144,3 +144,15 @@ Areas is tables.OfTenant {
 pub fn areas(court: Court) -> sql.Rows<Areas> { Areas.readable(court) }
 
 pub fn areas_to_change(clerk: Clerk) -> sql.Writable<Areas> { Areas.writable(clerk.court) }
+
+pub type Mailings {}
+
+Mailings is tables.OfTenant {
+  Tenant = CourtKind
+  name = "mailing"
+  tenant_column = "court_id"
+}
+
+pub fn mailings(court: Court) -> sql.Rows<Mailings> { Mailings.readable(court) }
+
+pub fn mailings_to_change(clerk: Clerk) -> sql.Writable<Mailings> { Mailings.writable(clerk.court) }

@@ -45,6 +45,11 @@ fn set_area(clerk: Clerk, edit tx: Tx, code: Code, new: Details) {
 }
 
 fn remove_area(clerk: Clerk, edit tx: Tx, code: Code) {
+  history = access.mailings(clerk.court)
+  if tx.one<Int>("select 1 from {history} where area = {code} limit 1") is not none {
+    fail error.conflict("the area has recorded mailings", code: "has_mailings")
+  }
+
   tx.must_change("delete from {access.areas_to_change(clerk)} where code = {code}")
 }
 

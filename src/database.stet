@@ -51,5 +51,23 @@ pub Migrations is db.Schema {
           primary key (court_id, code))
         """,
     ),
+    db.step(
+      "create_mailing",
+      """
+        create table mailing (
+          court_id bigint not null,
+          area text collate "C" not null,
+          week date not null,
+          mailed bigint not null check (mailed >= 1),
+          undeliverable bigint not null check (undeliverable >= 0),
+          disqualified bigint not null check (disqualified >= 0),
+          excused bigint not null check (excused >= 0),
+          qualified bigint not null check (qualified >= 0),
+          constraint returns_were_mailed
+            check (undeliverable + disqualified + excused + qualified <= mailed),
+          primary key (court_id, area, week),
+          foreign key (court_id, area) references area (court_id, code))
+        """,
+    ),
   ]
 }

@@ -11,13 +11,16 @@ import server/http
 import ./access { Role }
 import ./accounts
 import ./areas
+import ./calendar
 import ./courts
 import ./database
+import ./mailings
 
 fn add_routes(edit router: http.Router<Text>) {
   accounts.add_routes(edit router)
   courts.add_routes(edit router)
   areas.add_routes(edit router)
+  mailings.add_routes(edit router)
   router.health("/healthz", () => true)
 }
 
@@ -31,6 +34,7 @@ fn main() {
     fail config.invalid("ADMIN_TOKEN", "it's under 16 bytes, so it could be guessed")
   }
 
+  local = calendar.zone_from_settings()
   http_config = http.Config { max_body: 65_536, staff_role: Int(Role.staff) }
 
   // Check the settings first, since a migration can't be undone.
@@ -45,7 +49,7 @@ fn main() {
   // connections. Each has its own copy of anything that's created inside this call
   // (`stet doc SERVICE.cores`).
   cores.each(config.core_count(port), _ => {
-    with Db = opened {
+    with Db = opened, settings.Given = settings.give(local) {
       http.serve(
         host,
         port,

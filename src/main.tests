@@ -3,7 +3,7 @@ import json
 import keys { FakeKeys }
 import tasks
 import server/db { Schema }
-import server/scenarios { Reply, TestClient, anonymous, as_user }
+import server/scenarios { Reply, TestClient, anonymous, as_user, wait }
 import server/test_db
 
 with scenarios
@@ -14,7 +14,12 @@ const admin_token: Str = "the admin's token for tests"
 with Keys, KeyChecks =
   FakeKeys.with_keys([("DATABASE_URL", "".bytes), ("ADMIN_TOKEN", admin_token.bytes)])
 
-fn with_server(scene: fn()) { test_db.run(main, database.Migrations.steps, scene) }
+// The clock starts at 09:00 UTC on Monday 2027-03-01.
+fn with_server(scene: fn()) { with_settings([], scene) }
+
+fn with_settings(variables: [Str], scene: fn()) {
+  test_db.run(main, database.Migrations.steps, settings: variables, scene)
+}
 
 fn with_token(name: Str, token: Str) -> TestClient {
   as_user(name).with_header("authorization", "Bearer {token}")
@@ -148,5 +153,83 @@ test "when two clerks add the last area that fits, only one does" {
 
     expect tasks.map_index(2, i => office.set_area("new{i}", 10, 5)).sorted() == [204, 409]
     expect office.set_area("7", 20, 5) == 204
+  })
+}
+
+// ## Mailings
+
+// Of its summonses, one is undeliverable, two are disqualified and three are excused.
+fn mailing(area: Str, week: Str, mailed: Int, qualified: Int) -> Text {
+  json.object()
+    .text("area", area)
+    .text("week", week)
+    .int("mailed", mailed)
+    .int("undeliverable", 1)
+    .int("disqualified", 2)
+    .int("excused", 3)
+    .int("qualified", qualified)
+    .finish()
+}
+
+fn Office.send(self, batch: [Text]) -> Reply {
+  @client.post("{@court}/mailings", `{"mailings":[` + batch.join(",") + "]}")
+}
+
+fn Office.record(self, area: Str, week: Str, mailed: Int, qualified: Int) -> Int {
+  @send([mailing(area, week, mailed, qualified)]).status()
+}
+
+test "recording a mailing again replaces it" {
+  with_server(() => {
+    office = open_office()
+    expect office.set_area("a", 900, 400) == 204 and office.set_area("b", 900, 400) == 204
+    first = [mailing("b", "2027-03-01", 50, 9), mailing("a", "2027-02-22", 100, 10)]
+    expect office.send(first).status() == 204 and office.record("a", "2027-02-22", 100, 94) == 204
+    expect office.get("mailings").int_at("items.size") == 2
+    expect office.get("mailings?area=a").json_at("items")
+      == "[{mailing("a", "2027-02-22", 100, 94)}]"
+    next = office.get("mailings?limit=1").text_at("next")
+    expect office.get("mailings?after={next}").text_at("items.0.area") == "b"
+  })
+}
+
+test "one bad mailing refuses its whole batch, and the reply says which" {
+  with_server(() => {
+    (office, good) = (open_office(), mailing("a", "2027-02-22", 100, 10))
+    expect office.set_area("a", 900, 400) == 204
+    for bad in [
+      mailing("a", "2027-02-15", 100, 95),  // 101 returns
+      mailing("a", "2027-02-15", 100, -1),
+      mailing("a", "2027-02-16", 100, 10),  // a Tuesday
+      mailing("a", "2027-03-08", 100, 10),  // next week
+      mailing("b", "2027-02-15", 100, 10),
+      copy good,
+    ] {
+      reply = office.send([copy good, bad])
+      expect reply.status() == 400 and reply.contains("mailings[1]")
+    }
+
+    expect office.get("mailings").int_at("items.size") == 0
+  })
+}
+
+test "an area stays for as long as it has mailings" {
+  with_server(() => {
+    office = open_office()
+    expect office.set_area("a", 900, 400) == 204
+      and office.record("a", "2027-02-22", 100, 10) == 204
+    expect office.delete("areas/a") == 409
+    expect office.delete("mailings/a/2027-02-15") == 404
+    expect office.delete("mailings/a/2027-02-22") == 204 and office.delete("areas/a") == 204
+  })
+}
+
+test "a week begins by the clocks of TIME_ZONE" {
+  with_settings(["TIME_ZONE=Pacific/Honolulu"], () => {
+    office = open_office()  // It's 23:00 on Sunday there.
+    expect office.set_area("a", 900, 400) == 204
+      and office.record("a", "2027-03-01", 100, 10) == 400
+    wait(1h)
+    expect office.record("a", "2027-03-01", 100, 10) == 204
   })
 }
