@@ -9,6 +9,7 @@ import server/auth
 import server/db { Tx }
 import server/http { MaybeStaff, SignedIn, Staff }
 import server/owned
+import server/row
 import server/tables
 import server/verbs
 
@@ -155,4 +156,13 @@ Mailings is tables.OfTenant {
 
 pub fn mailings(court: Court) -> sql.Rows<Mailings> { Mailings.readable(court) }
 
-pub fn mailings_to_change(clerk: Clerk) -> sql.Writable<Mailings> { Mailings.writable(clerk.court) }
+// This is the only way to write a mailing, and it gives the court's history a new version in the
+// same transaction. So whatever was worked out from the old one is out of date from the commit on.
+pub fn mailings_to_change(edit tx: Tx, clerk: Clerk) -> sql.Writable<Mailings> {
+  tx.must_change("update {Courts.writable(clerk.court)} set history_version = history_version + 1")
+  Mailings.writable(clerk.court)
+}
+
+pub fn history_version(edit tx: Tx, court: Court) -> Int {
+  row.required(tx.one<Int>("select history_version from {Courts.readable(court)}"))
+}

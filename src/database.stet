@@ -1,4 +1,5 @@
 // The tables. `stet test` checks every statement in the program against them.
+import server/cached
 import server/db
 import server/idempotency_sql
 
@@ -68,6 +69,11 @@ pub Migrations is db.Schema {
           primary key (court_id, area, week),
           foreign key (court_id, area) references area (court_id, code))
         """,
+    ),
+    cached.create_table,
+    db.step(
+      "add_history_version",
+      "alter table court add column history_version bigint not null default 0",
     ),
   ]
 }

@@ -41,7 +41,7 @@ data Batch is Json { mailings: List<Mailing> }
 // Each replaces what was recorded for its area and week, since returns trickle in. If one is
 // refused, none is saved.
 fn record(clerk: Clerk, edit tx: Tx, batch: Batch) {
-  mailings = access.mailings_to_change(clerk)
+  mailings = access.mailings_to_change(edit tx, clerk)
   known = Set.of(tx.all<Text>("select code from {access.areas(clerk.court)}"))
   var seen = Set<(Text, Int)>()
   for i, mailing in batch.mailings {
@@ -66,9 +66,8 @@ fn bad_field(index: Int, name: Str, reason: error.Sentence) -> error.Error {
 }
 
 fn remove(clerk: Clerk, edit tx: Tx, area: Code, week: Week) {
-  tx.must_change(
-    "delete from {access.mailings_to_change(clerk)} where area = {area} and week = {week}"
-  )
+  mailings = access.mailings_to_change(edit tx, clerk)
+  tx.must_change("delete from {mailings} where area = {area} and week = {week}")
 }
 
 data Filter is http.Query { area: Code? = none }

@@ -15,12 +15,14 @@ import ./calendar
 import ./courts
 import ./database
 import ./mailings
+import ./yields
 
 fn add_routes(edit router: http.Router<Text>) {
   accounts.add_routes(edit router)
   courts.add_routes(edit router)
   areas.add_routes(edit router)
   mailings.add_routes(edit router)
+  yields.add_routes(edit router)
   router.health("/healthz", () => true)
 }
 
@@ -44,6 +46,7 @@ fn main() {
   // handler has checked is still true when it commits.
   var opened = db.open_from_settings(db.all_serializable())
   opened.migrate<database.Migrations>()
+  opened.track_changes()  // server/cached needs this.
 
   // Up to four cores serve requests. They share what's created above, and the database's
   // connections. Each has its own copy of anything that's created inside this call

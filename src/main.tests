@@ -1,9 +1,10 @@
 // These tests run the real server beside an empty database, on a simulated network and clock.
 import json
 import keys { FakeKeys }
+import sql
 import tasks
 import server/db { Schema }
-import server/scenarios { Reply, TestClient, anonymous, as_user, wait }
+import server/scenarios { Reply, TestClient, anonymous, as_user, day, wait }
 import server/test_db
 
 with scenarios
@@ -19,6 +20,10 @@ fn with_server(scene: fn()) { with_settings([], scene) }
 
 fn with_settings(variables: [Str], scene: fn()) {
   test_db.run(main, database.Migrations.steps, settings: variables, scene)
+}
+
+fn bypass_server(statement: sql.Statement) {
+  with db.Pool = db.new_pool(), db.Db = test_db.of_scene() { _ = db.execute(statement) }
 }
 
 fn with_token(name: Str, token: Str) -> TestClient {
@@ -147,10 +152,7 @@ test "an area's numbers and code have to make sense" {
 test "when two clerks add the last area that fits, only one does" {
   with_server(() => {
     office = open_office()
-    with db.Pool = db.new_pool(), db.Db = test_db.of_scene() {
-      _ = db.execute("insert into area select 1, n, 'x', 1, 1 from generate_series(1, 999) n")
-    }
-
+    bypass_server("insert into area select 1, n, 'x', 1, 1 from generate_series(1, 999) n")
     expect tasks.map_index(2, i => office.set_area("new{i}", 10, 5)).sorted() == [204, 409]
     expect office.set_area("7", 20, 5) == 204
   })
@@ -231,5 +233,48 @@ test "a week begins by the clocks of TIME_ZONE" {
       and office.record("a", "2027-03-01", 100, 10) == 400
     wait(1h)
     expect office.record("a", "2027-03-01", 100, 10) == 204
+  })
+}
+
+// ## Yields
+
+test "an area's yields come from all of its mailings, and from no other court's" {
+  with_server(() => {
+    (office, other) = (open_office(), open_office("bo"))
+    for code in ["a", "b", "unmailed"] { expect office.set_area(code, 900, 400) == 204 }
+    history = [
+      mailing("a", "2019-01-07", 100, 10),
+      mailing("a", "2027-02-22", 50, 44),
+      mailing("b", "2027-02-22", 6, 0),
+    ]
+    expect office.send(history).status() == 204
+    expect other.set_area("a", 900, 400) == 204 and other.record("a", "2027-02-22", 70, 7) == 204
+
+    yields = office.get("yields")
+    expect yields.int_at("areas.size") == 2 and yields.int_at("areas.1.mailed") == 6
+    expect yields.json_at("areas.0")
+      == `{"area":"a","mailed":150,"undeliverable":2,"disqualified":4,`
+        + `"excused":6,"qualified":54,"not_returned":84}`
+    expect other.get("yields").int_at("areas.0.mailed") == 70
+  })
+}
+
+test "yields are kept until their own court's returns change" {
+  with_server(() => {
+    (office, other) = (open_office(), open_office("bo"))
+    expect office.set_area("a", 900, 400) == 204 and other.set_area("a", 900, 400) == 204
+    expect office.record("a", "2027-02-15", 100, 10) == 204
+    expect office.get("yields").int_at("areas.0.qualified") == 10
+
+    // This only shows once the history is read again.
+    bypass_server("update mailing set qualified = 20")
+    expect office.set_area("a", 950, 400) == 204 and other.record("a", "2027-02-15", 9, 1) == 204
+    wait(day * 2)
+    expect office.get("yields").int_at("areas.0.qualified") == 10
+
+    expect office.record("a", "2027-02-22", 100, 5) == 204
+    expect office.get("yields").int_at("areas.0.qualified") == 25
+    expect office.delete("mailings/a/2027-02-15") == 204
+    expect office.get("yields").int_at("areas.0.qualified") == 5
   })
 }

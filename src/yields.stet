@@ -1,0 +1,52 @@
+// Works out each area's yields from its court's whole history, and keeps them until that changes.
+import json { Json }
+import sql { Row }
+import server/cached
+import server/db { Tx }
+import server/http
+import server/verbs { Verbs }
+import ./access { Court, Member }
+
+pub fn add_routes(edit router: http.Router<Text>) {
+  router.query("GET /courts/:court/yields", show)
+}
+
+// An area's totals. Each kind of return, over `mailed`, is one of its yields.
+pub data Returns is Json, Row {
+  area: Text,
+  mailed: Int,
+  undeliverable: Int,
+  disqualified: Int,
+  excused: Int,
+  qualified: Int,
+  not_returned: Int,
+}
+
+// The version is part of the entry's key, so an entry is never found again once new returns have
+// been recorded, by any copy of the server. The court's other writes, such as a headcount, would
+// end it too if `ends_at_changes` were left on.
+data History is Json { version: Int }
+
+History is cached.Question<Court> {
+  name = "yields"
+  ttl = forever
+  ends_at_changes = false
+  fn answer(self, court: Court, edit tx: Tx) -> List<Returns> {
+    tx.all<Returns>("""
+      select area, sum(mailed)::bigint as mailed, sum(undeliverable)::bigint as undeliverable,
+        sum(disqualified)::bigint as disqualified, sum(excused)::bigint as excused,
+        sum(qualified)::bigint as qualified,
+        sum(mailed - undeliverable - disqualified - excused - qualified)::bigint as not_returned
+      from {access.mailings(court)} group by area order by area
+      """)
+  }
+}
+
+// Leaves out any area that has never been mailed.
+pub fn of_court(edit tx: Tx, court: Court) -> List<Returns> {
+  cached.get(edit tx, court, History { version: access.history_version(edit tx, court) })
+}
+
+data Yields is Json { areas: List<Returns> }
+
+fn show(member: Member, edit tx: Tx) -> Yields { Yields { areas: of_court(edit tx, member.court) } }
