@@ -83,6 +83,18 @@ pub Clerk is verbs.Caller<Text> {
   }
 }
 
+// A member who may change the court's headcounts.
+pub check Scheduler { court: Court }
+
+pub Scheduler is verbs.Caller<Text> {
+  checks = ["member", "sets_headcounts"]
+  fn admit(take by: SignedIn<Text>, given: InCourt, edit tx: Tx) -> Scheduler {
+    (court, found) = Memberships.admit_in(edit tx, by.owner(), "{given.court}")
+    if not found.duty.sets_headcounts { fail error.forbidden() }
+    Scheduler { court }
+  }
+}
+
 // ## Tables
 // Each has a line that says whose its rows are.
 
@@ -151,6 +163,7 @@ pub type Mailings {}
 Mailings is tables.OfTenant {
   Tenant = CourtKind
   name = "mailing"
+  outlives = ["week"]  // A mailing stays whether or not a headcount was entered for its week.
   tenant_column = "court_id"
 }
 
@@ -165,4 +178,19 @@ pub fn mailings_to_change(edit tx: Tx, clerk: Clerk) -> sql.Writable<Mailings> {
 
 pub fn history_version(edit tx: Tx, court: Court) -> Int {
   row.required(tx.one<Int>("select history_version from {Courts.readable(court)}"))
+}
+
+// The headcount that a court wants for a week.
+pub type Requests {}
+
+Requests is tables.OfTenant {
+  Tenant = CourtKind
+  name = "request"
+  tenant_column = "court_id"
+}
+
+pub fn requests(court: Court) -> sql.Rows<Requests> { Requests.readable(court) }
+
+pub fn requests_to_change(scheduler: Scheduler) -> sql.Writable<Requests> {
+  Requests.writable(scheduler.court)
 }

@@ -75,5 +75,15 @@ pub Migrations is db.Schema {
       "add_history_version",
       "alter table court add column history_version bigint not null default 0",
     ),
+    db.step(
+      "create_request",
+      """
+        create table request (
+          court_id bigint not null references court,
+          week date not null,
+          headcount bigint not null check (headcount >= 0),
+          primary key (court_id, week))
+        """,
+    ),
   ]
 }

@@ -14,6 +14,7 @@ import ./areas
 import ./calendar
 import ./courts
 import ./database
+import ./headcounts
 import ./mailings
 import ./yields
 
@@ -23,6 +24,7 @@ fn add_routes(edit router: http.Router<Text>) {
   areas.add_routes(edit router)
   mailings.add_routes(edit router)
   yields.add_routes(edit router)
+  headcounts.add_routes(edit router)
   router.health("/healthz", () => true)
 }
 

@@ -278,3 +278,49 @@ test "yields are kept until their own court's returns change" {
     expect office.get("yields").int_at("areas.0.qualified") == 5
   })
 }
+
+// ## Headcounts
+
+fn Office.request(self, week: Str, headcount: Int) -> Int {
+  @client.put("{@court}/weeks/{week}", json.object().int("headcount", headcount).finish()).status()
+}
+
+test "a headcount is entered, changed and withdrawn" {
+  with_server(() => {
+    office = open_office()
+    expect office.request("2027-03-15", 40) == 204 and office.request("2027-03-08", 10) == 204
+    expect office.request("2027-03-15", 45) == 204
+    expect office.get("weeks").json_at("items")
+      == `[{"week":"2027-03-08","headcount":10},{"week":"2027-03-15","headcount":45}]`
+    expect office.delete("weeks/2027-03-08") == 204 and office.delete("weeks/2027-03-08") == 404
+    expect office.request("2027-03-15", -1) == 400 and office.request("2027-03-16", 5) == 404
+  })
+}
+
+test "a headcount is only for an upcoming week" {
+  with_server(() => {
+    office = open_office()
+    expect office.request("2032-02-23", 5) == 204 and office.request("2032-03-01", 5) == 400
+    expect office.request("2027-03-01", 5) == 409
+    wait(day * 6 + 14h)
+    expect office.request("2027-03-08", 5) == 204
+    wait(1h)
+    expect office.request("2027-03-08", 6) == 409 and office.delete("weeks/2027-03-08") == 409
+    expect office.get("weeks").int_at("items.size") == 1
+    expect office.get("weeks?since=2027-03-08").int_at("items.0.headcount") == 5
+  })
+}
+
+test "clerks keep the records, and schedulers set the headcounts" {
+  with_server(() => {
+    court = add_court("Superior")
+    clerk = Office { court, client: hire(court, "ann", "clerk") }
+    scheduler = Office { court, client: hire(court, "bo", "scheduler") }
+    expect clerk.set_area("a", 9, 4) == 204 and scheduler.set_area("a", 9, 4) == 403
+    expect clerk.record("a", "2027-02-22", 9, 1) == 204
+    expect scheduler.record("a", "2027-02-22", 9, 1) == 403
+    expect scheduler.delete("mailings/a/2027-02-22") == 403 and scheduler.delete("areas/a") == 403
+    expect scheduler.request("2027-03-08", 5) == 204 and clerk.request("2027-03-08", 5) == 403
+    expect clerk.delete("weeks/2027-03-08") == 403
+  })
+}
