@@ -14,6 +14,7 @@ import ./areas
 import ./calendar
 import ./courts
 import ./database
+import ./forecasts
 import ./headcounts
 import ./mailings
 import ./yields
@@ -25,6 +26,7 @@ fn add_routes(edit router: http.Router<Text>) {
   mailings.add_routes(edit router)
   yields.add_routes(edit router)
   headcounts.add_routes(edit router)
+  forecasts.add_routes(edit router)
   router.health("/healthz", () => true)
 }
 

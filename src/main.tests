@@ -324,3 +324,66 @@ test "clerks keep the records, and schedulers set the headcounts" {
     expect clerk.delete("weeks/2027-03-08") == 403
   })
 }
+
+// ## Plans
+
+const next_week: Str = "2027-03-08"
+
+// Three summonses go north for each that goes south, and the four bring one and a half jurors.
+fn county(name: Str = "ann") -> Office {
+  office = open_office(name)
+  expect office.set_area("north", 30_000, 600, "North {name}") == 204
+  expect office.set_area("south", 10_000, 300, "South {name}") == 204
+  expect office.record("north", "2027-02-15", 100, 25) == 204
+  expect office.record("south", "2027-02-15", 100, 75) == 204
+  expect office.request(next_week, 150) == 204
+  office
+}
+
+fn Office.plan(self, week: Str = next_week) -> Reply { @get("weeks/{week}/plan") }
+
+fn Office.total(self, week: Str = next_week) -> Int { @plan(week).int_at("plan.total") }
+
+test "a plan covers its headcount, with a share for each area" {
+  with_server(() => {
+    office = county()
+    reply = office.plan()
+    expect reply.text_at("week") == next_week and reply.text_at("plan.status") == "covered"
+    expect reply.int_at("plan.total") == 400 and reply.text_at("plan.expected_qualified") == "150/1"
+    expect reply.json_at("plan.limiting_areas") == `{}`
+    expect reply.int_at("plan.areas.south.summonses") == 100
+    expect reply.json_at("plan.areas.north")
+      == `{"name":"North ann","population":30000,`
+        + `"eligible_addresses":600,"yield":{"qualified":25,"mailed":100},"summonses":300}`
+    expect office.plan("2027-03-15").status() == 404
+  })
+}
+
+test "a week that can't be covered is short, and names its limiting areas" {
+  with_server(() => {
+    office = county()
+    expect office.set_area("new", 1_000, 20) == 204 and office.request(next_week, 375) == 204
+    expect office.plan().text_at("plan.status") == "covered"
+
+    expect office.request(next_week, 376) == 204
+    reply = office.plan()
+    expect reply.text_at("plan.status") == "short" and reply.int_at("plan.total") == 920
+    expect reply.int_at("plan.expected_qualified_rounded_down") == 375
+    expect reply.json_at("plan.limiting_areas")
+      == `{"new":"no_history","north":"out_of_addresses","south":"out_of_addresses"}`
+  })
+}
+
+test "each clerk's next plan has their returns in it, while others record and read at once" {
+  with_server(() => {
+    office = county()
+    for i in 0..4 { expect office.set_area("new{i}", 1_000, 20) == 204 }
+    expect office.plan().status() == 200
+    seen = tasks.map_index(4, i => {
+      expect office.record("new{i}", "2027-02-22", 50, 10 + i) == 204
+      office.plan().int_at("plan.areas.new{i}.yield.qualified")
+    })
+
+    expect seen == [10, 11, 12, 13]
+  })
+}
