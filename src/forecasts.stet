@@ -1,8 +1,10 @@
 // Works out a week's plan from a court's rows, and serves it.
+import csv
 import error
 import json { Json }
 import server/db { Tx }
 import server/http
+import server/sheets
 import server/verbs { Verbs }
 import ./access { Court, Member }
 import ./allocation { Headcount }
@@ -15,6 +17,7 @@ import ./yields
 
 pub fn add_routes(edit router: http.Router<Text>) {
   router.query("GET /courts/:court/weeks/:week/plan", show)
+  router.query("GET /courts/:court/weeks/:week/plan.csv", download)
 }
 
 pub data Forecast is Json { week: Week, computed_at: Moment, plan: Plan }
@@ -42,4 +45,17 @@ fn current(edit tx: Tx, court: Court, week: Week) -> Forecast {
 
 fn show(member: Member, edit tx: Tx, week: Week) -> Forecast {
   current(edit tx, member.court, week)
+}
+
+// Each row is an area. There's no row for the total, which a print shop might take for one.
+fn download(member: Member, edit tx: Tx, week: Week) -> http.Response {
+  mailing = current(edit tx, member.court, week).plan
+  var sheet = csv.Writer.for_people(',')
+  sheet.write_row(["week", "area", "name", "summonses", "week_status", "limit"])
+  for code, line in mailing.areas {
+    limit = mailing.limiting_areas.get(code)?.name else ""
+    sheet.write_row(["{week}", code, line.name, "{line.summonses}", mailing.status.name, limit])
+  }
+
+  sheets.download("summonses-{week}.csv", sheet)
 }

@@ -1,4 +1,5 @@
 // These tests run the real server beside an empty database, on a simulated network and clock.
+import csv
 import json
 import keys { FakeKeys }
 import sql
@@ -385,5 +386,43 @@ test "each clerk's next plan has their returns in it, while others record and re
     })
 
     expect seen == [10, 11, 12, 13]
+  })
+}
+
+data SheetRow is csv.Csv {
+  week: Text,
+  area: Text,
+  name: Text,
+  summonses: Int,
+  week_status: Text,
+  limit: Text,
+}
+
+fn Office.sheet(self) -> List<Text> {
+  csv.decode<SheetRow>(@get("weeks/{next_week}/plan.csv").body, ',').map(row => {
+    "{row.week}|{row.area}|{row.name}|{row.summonses}|{row.week_status}|{row.limit}"
+  })
+}
+
+test "the print shop's sheet has a row for each area, and says when the week is short" {
+  with_server(() => {
+    office = county()
+    reply = office.get("weeks/{next_week}/plan.csv")
+    expect reply.header("content-type") == "text/csv; charset=utf-8"
+    expect reply.header("content-disposition").contains("summonses-2027-03-08.csv")
+    expect office.sheet()
+      == ["2027-03-08|north|North ann|300|covered|", "2027-03-08|south|South ann|100|covered|"]
+
+    expect office.request(next_week, 376) == 204
+    expect office.sheet()[0] == "2027-03-08|north|North ann|600|short|out_of_addresses"
+    expect office.get("weeks/2027-03-15/plan.csv").status() == 404
+  })
+}
+
+test "a sheet keeps a code's zeros, and a name can't break a row or run as a formula" {
+  with_server(() => {
+    office = county()
+    expect office.set_area("02134", 1, 0, "=1+1,\n\"Allston\"") == 204
+    expect office.sheet()[0] == "2027-03-08|02134|'=1+1,\n\"Allston\"|0|covered|"
   })
 }
