@@ -5,6 +5,7 @@ import error
 import json { Json }
 import keys
 import sql { Row }
+import time { Date }
 import server/auth
 import server/db { Tx }
 import server/http { MaybeStaff, SignedIn, Staff }
@@ -12,6 +13,7 @@ import server/owned
 import server/row
 import server/tables
 import server/verbs
+import ./calendar { Week }
 
 // ## Callers
 
@@ -156,7 +158,11 @@ Areas is tables.OfTenant {
 
 pub fn areas(court: Court) -> sql.Rows<Areas> { Areas.readable(court) }
 
-pub fn areas_to_change(clerk: Clerk) -> sql.Writable<Areas> { Areas.writable(clerk.court) }
+// This is the only way to write an area, and as with mailings, it makes a new version.
+pub fn areas_to_change(edit tx: Tx, clerk: Clerk) -> sql.Writable<Areas> {
+  tx.must_change("update {Courts.writable(clerk.court)} set areas_version = areas_version + 1")
+  Areas.writable(clerk.court)
+}
 
 pub type Mailings {}
 
@@ -176,8 +182,11 @@ pub fn mailings_to_change(edit tx: Tx, clerk: Clerk) -> sql.Writable<Mailings> {
   Mailings.writable(clerk.court)
 }
 
-pub fn history_version(edit tx: Tx, court: Court) -> Int {
-  row.required(tx.one<Int>("select history_version from {Courts.readable(court)}"))
+pub data Versions { history_version: Int, areas_version: Int }
+pub Versions is Row
+
+pub fn versions(edit tx: Tx, court: Court) -> Versions {
+  row.required(tx.one<Versions>("select * from {Courts.readable(court)}"))
 }
 
 // The headcount that a court wants for a week.
@@ -194,3 +203,23 @@ pub fn requests(court: Court) -> sql.Rows<Requests> { Requests.readable(court) }
 pub fn requests_to_change(scheduler: Scheduler) -> sql.Writable<Requests> {
   Requests.writable(scheduler.court)
 }
+
+data Requested is Row { court_id: Int, week: Week }
+
+// This needs no caller, so package.stet lets only the nightly pass use it.
+pub fn every_courts_weeks_after(edit tx: Tx, day: Date) -> List<(Court, Week)> {
+  rows = Requests.whole().any_owner_read<Requested>("week > {day}")
+  tx.all<Requested>("select * from {rows} order by week, court_id")
+    .map(found => (owned.any_tenant<CourtKind>("{found.court_id}"), found.week))
+}
+
+pub type SavedPlans {}
+
+SavedPlans is tables.OfTenant {
+  Tenant = CourtKind
+  name = "saved_plan"
+  tenant_column = "court_id"
+}
+
+// Any of these may be out of date, so package.stet lets only forecasts.stet use them.
+pub fn saved_plans(court: Court) -> sql.Writable<SavedPlans> { SavedPlans.writable(court) }

@@ -29,7 +29,7 @@ fn is_code(text: Str) -> Bool {
 data Details is Json { name: Name, population: Population, eligible_addresses: Addresses }
 
 fn set_area(clerk: Clerk, edit tx: Tx, code: Code, new: Details) {
-  areas = access.areas_to_change(clerk)
+  areas = access.areas_to_change(edit tx, clerk)
   others = row.required(tx.one<Int>("select count(*) from {areas} where code <> {code}"))
   if others >= max_areas {
     fail error.conflict("the court has as many areas as it may", code: "too_many_areas")
@@ -50,7 +50,8 @@ fn remove_area(clerk: Clerk, edit tx: Tx, code: Code) {
     fail error.conflict("the area has recorded mailings", code: "has_mailings")
   }
 
-  tx.must_change("delete from {access.areas_to_change(clerk)} where code = {code}")
+  areas = access.areas_to_change(edit tx, clerk)
+  tx.must_change("delete from {areas} where code = {code}")
 }
 
 pub data Area { code: Text, name: Text, population: Population, eligible_addresses: Addresses }

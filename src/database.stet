@@ -2,6 +2,7 @@
 import server/cached
 import server/db
 import server/idempotency_sql
+import server/jobs_sql
 
 pub type Migrations {}
 
@@ -83,6 +84,22 @@ pub Migrations is db.Schema {
           week date not null,
           headcount bigint not null check (headcount >= 0),
           primary key (court_id, week))
+        """,
+    ),
+    jobs_sql.create_calls_table,
+    db.step(
+      "create_saved_plan",
+      """
+        alter table court add column areas_version bigint not null default 0;
+        create table saved_plan (
+          court_id bigint not null,
+          week date not null,
+          history_version bigint not null,
+          areas_version bigint not null,
+          headcount bigint not null,
+          forecast text not null,
+          primary key (court_id, week),
+          foreign key (court_id, week) references request on delete cascade)
         """,
     ),
   ]

@@ -1,12 +1,13 @@
-// Works out a week's plan from a court's rows, and serves it.
+// Works out a week's plan from a court's rows, saves it and serves it.
 import csv
 import error
 import json { Json }
+import sql { Row }
 import server/db { Tx }
 import server/http
 import server/sheets
 import server/verbs { Verbs }
-import ./access { Court, Member }
+import ./access { Court, Member, Versions }
 import ./allocation { Headcount }
 import ./areas
 import ./calendar { Week }
@@ -20,7 +21,21 @@ pub fn add_routes(edit router: http.Router<Text>) {
   router.query("GET /courts/:court/weeks/:week/plan.csv", download)
 }
 
-pub data Forecast is Json { week: Week, computed_at: Moment, plan: Plan }
+pub data Forecast { week: Week, computed_at: Moment, plan: Plan }
+pub Forecast is Json { is_saved = true }
+
+// Everything that a plan depends on. A saved plan is served only while its basis is unchanged, so
+// it does no harm if new returns arrive between working one out and saving it.
+data Basis is Row { versions: Versions, headcount: Headcount }
+
+pub type Stamped { basis: Basis, pub readonly forecast: Forecast }
+
+// It's none if the week has no headcount.
+fn basis_of(edit tx: Tx, court: Court, week: Week) -> Basis? {
+  headcount =
+    try tx.one<Headcount>("select headcount from {access.requests(court)} where week = {week}")
+  Basis { versions: access.versions(edit tx, court), headcount }
+}
 
 fn work_out(edit tx: Tx, court: Court, week: Week, headcount: Headcount) -> Forecast {
   history = Map.of(yields.of_court(edit tx, court), returns => {
@@ -36,11 +51,28 @@ fn work_out(edit tx: Tx, court: Court, week: Week, headcount: Headcount) -> Fore
   Forecast { week, computed_at: Clock.now(), plan: plan.make(by_code, headcount) }
 }
 
-// Fails with 404 if the week has no headcount.
+pub fn afresh(edit tx: Tx, court: Court, week: Week) -> Stamped? {
+  basis = try basis_of(edit tx, court, week)
+  Stamped { basis, forecast: work_out(edit tx, court, week, basis.headcount) }
+}
+
+data Saved is Row { week: Week, basis: Basis, forecast: json.AsText<Forecast> }
+
+pub fn save(edit tx: Tx, court: Court, stamped: Stamped) {
+  week = stamped.forecast.week
+  if basis_of(edit tx, court, week) is none { return }  // The headcount has just been withdrawn.
+
+  plans = access.saved_plans(court)
+  tx.execute("delete from {plans} where week = {week}")
+  tx.insert(plans, Saved { week, basis: stamped.basis, forecast: json.AsText(stamped.forecast) })
+}
+
+// Every plan that's served comes from here.
 fn current(edit tx: Tx, court: Court, week: Week) -> Forecast {
-  headcount =
-    tx.one<Headcount>("select headcount from {access.requests(court)} where week = {week}")
-  work_out(edit tx, court, week, error.found(headcount))
+  basis = error.found(basis_of(edit tx, court, week))
+  saved = tx.one<Saved>("select * from {access.saved_plans(court)} where week = {week}")
+  if saved is some(found) and found.basis == basis { return found.forecast.value }
+  work_out(edit tx, court, week, basis.headcount)
 }
 
 fn show(member: Member, edit tx: Tx, week: Week) -> Forecast {

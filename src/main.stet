@@ -5,6 +5,7 @@ import cores
 import keys
 import settings
 import system
+import time
 import server/config
 import server/db { Db, Tx }
 import server/http
@@ -17,9 +18,10 @@ import ./database
 import ./forecasts
 import ./headcounts
 import ./mailings
+import ./nightly
 import ./yields
 
-fn add_routes(edit router: http.Router<Text>) {
+fn add_routes(edit router: http.Router<Text>, refresh_hour: time.Hour) {
   accounts.add_routes(edit router)
   courts.add_routes(edit router)
   areas.add_routes(edit router)
@@ -27,6 +29,7 @@ fn add_routes(edit router: http.Router<Text>) {
   yields.add_routes(edit router)
   headcounts.add_routes(edit router)
   forecasts.add_routes(edit router)
+  nightly.add_work(edit router, refresh_hour)
   router.health("/healthz", () => true)
 }
 
@@ -41,6 +44,7 @@ fn main() {
   }
 
   local = calendar.zone_from_settings()
+  refresh_hour: time.Hour = settings.int("REFRESH_HOUR", min: 0, max: 23) else 2
   http_config = http.Config { max_body: 65_536, staff_role: Int(Role.staff) }
 
   // Check the settings first, since a migration can't be undone.
@@ -63,7 +67,7 @@ fn main() {
         http_config,
         request => access.sign_in(request, admin_token),
         http.json_errors,
-        add_routes,
+        router => add_routes(edit router, refresh_hour),
       )
     }
   })

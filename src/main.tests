@@ -4,8 +4,11 @@ import json
 import keys { FakeKeys }
 import sql
 import tasks
+import time
 import server/db { Schema }
-import server/scenarios { Reply, TestClient, anonymous, as_user, day, wait }
+import server/scenarios {
+  Reply, TestClient, anonymous, as_user, checkpoint, day, kill, move_clock, start, wait,
+}
 import server/test_db
 
 with scenarios
@@ -21,6 +24,13 @@ fn with_server(scene: fn()) { with_settings([], scene) }
 
 fn with_settings(variables: [Str], scene: fn()) {
   test_db.run(main, database.Migrations.steps, settings: variables, scene)
+}
+
+// Time passes quickest while the server is off.
+fn skip(span: Duration) {
+  kill()
+  wait(span)
+  start([])
 }
 
 fn bypass_server(statement: sql.Statement) {
@@ -232,7 +242,7 @@ test "a week begins by the clocks of TIME_ZONE" {
     office = open_office()  // It's 23:00 on Sunday there.
     expect office.set_area("a", 900, 400) == 204
       and office.record("a", "2027-03-01", 100, 10) == 400
-    wait(1h)
+    skip(1h)
     expect office.record("a", "2027-03-01", 100, 10) == 204
   })
 }
@@ -270,7 +280,7 @@ test "yields are kept until their own court's returns change" {
     // This only shows once the history is read again.
     bypass_server("update mailing set qualified = 20")
     expect office.set_area("a", 950, 400) == 204 and other.record("a", "2027-02-15", 9, 1) == 204
-    wait(day * 2)
+    move_clock(day * 400)
     expect office.get("yields").int_at("areas.0.qualified") == 10
 
     expect office.record("a", "2027-02-22", 100, 5) == 204
@@ -303,9 +313,9 @@ test "a headcount is only for an upcoming week" {
     office = open_office()
     expect office.request("2032-02-23", 5) == 204 and office.request("2032-03-01", 5) == 400
     expect office.request("2027-03-01", 5) == 409
-    wait(day * 6 + 14h)
+    skip(day * 6 + 14h)
     expect office.request("2027-03-08", 5) == 204
-    wait(1h)
+    skip(1h)
     expect office.request("2027-03-08", 6) == 409 and office.delete("weeks/2027-03-08") == 409
     expect office.get("weeks").int_at("items.size") == 1
     expect office.get("weeks?since=2027-03-08").int_at("items.0.headcount") == 5
@@ -424,5 +434,92 @@ test "a sheet keeps a code's zeros, and a name can't break a row or run as a for
     office = county()
     expect office.set_area("02134", 1, 0, "=1+1,\n\"Allston\"") == 204
     expect office.sheet()[0] == "2027-03-08|02134|'=1+1,\n\"Allston\"|0|covered|"
+  })
+}
+
+// ## The nightly pass
+
+// Returns once the pass of 02:00 on Tuesday has ended.
+fn pass_the_night() {
+  skip(16h + 59m)
+  wait(2m)
+}
+
+// Only a saved plan can be older than the request for it.
+fn Office.is_saved(self, week: Str = next_week) -> Bool {
+  wait(1s)
+  asked_at = Clock.now()
+  (time.parse(@plan(week).text_at("computed_at")) else panic("a time")) < asked_at - 500ms
+}
+
+test "each night, every court's upcoming plans are saved, and short weeks are logged" {
+  with_server(() => {
+    (office, other, since) = (county(), county("bo"), checkpoint())
+    expect office.request("2027-03-15", 376) == 204
+    before = office.plan().json_at("plan")
+    expect not office.is_saved()
+
+    pass_the_night()
+    expect office.is_saved() and office.is_saved("2027-03-15") and other.is_saved()
+    expect office.plan().json_at("plan") == before
+    expect office.plan().text_at("computed_at").starts_with("2027-03-02T02:00")
+    expect since.log_lines().count(line => line.contains("short of jurors")) == 1
+
+    // A week that has begun is left alone, and a night that was missed is made up for.
+    skip(day * 6 + 1h)
+    wait(1m)
+    expect office.plan().text_at("computed_at").starts_with("2027-03-02T02:00")
+    expect office.plan("2027-03-15").text_at("computed_at").starts_with("2027-03-08T03:0")
+    expect office.is_saved("2027-03-15")
+  })
+}
+
+test "the pass runs at REFRESH_HOUR in TIME_ZONE" {
+  with_settings(["TIME_ZONE=America/Chicago", "REFRESH_HOUR=4"], () => {
+    office = county()  // It's 03:00 there.
+    skip(58m)
+    wait(1m)
+    expect not office.is_saved()
+    wait(2m)
+    expect office.is_saved()
+  })
+}
+
+type Change =
+  | new_returns
+  | corrected_returns
+  | removed_returns
+  | fewer_addresses
+  | new_area
+  | removed_area
+  | headcount
+
+test "a saved plan isn't served once anything behind it has changed" {
+  with_server(() => {
+    office = county()
+    expect office.set_area("new", 10_000, 500) == 204
+    pass_the_night()
+    expect office.is_saved() and office.total() == 500
+
+    (status, total) = match each(Change.all) {
+      :new_returns => (office.record("north", "2027-02-22", 100, 75), 334)
+      :corrected_returns => (office.record("south", "2027-02-15", 100, 25), 750)
+      :removed_returns => (office.delete("mailings/south/2027-02-15"), 1_000)
+      :fewer_addresses => (office.set_area("new", 10_000, 30), 430)
+      :new_area => (office.set_area("newer", 10_000, 500), 600)
+      :removed_area => (office.delete("areas/new"), 400)
+      :headcount => (office.request(next_week, 75), 250)
+    }
+
+    expect status == 204 and office.total() == total and not office.is_saved()
+    expect office.sheet().sum(row => row.split('|').get(3)?.to_int() else panic("a count")) == total
+  })
+}
+
+test "a withdrawn week has no plan, even if one was saved" {
+  with_server(() => {
+    office = county()
+    pass_the_night()
+    expect office.delete("weeks/{next_week}") == 204 and office.plan().status() == 404
   })
 }

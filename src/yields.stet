@@ -44,7 +44,7 @@ History is cached.Question<Court> {
 
 // Leaves out any area that has never been mailed.
 pub fn of_court(edit tx: Tx, court: Court) -> List<Returns> {
-  cached.get(edit tx, court, History { version: access.history_version(edit tx, court) })
+  cached.get(edit tx, court, History { version: access.versions(edit tx, court).history_version })
 }
 
 data Yields is Json { areas: List<Returns> }
