@@ -5,9 +5,11 @@ import keys { FakeKeys }
 import sql
 import tasks
 import time
+import server/access_test { Customer }
 import server/db { Schema }
 import server/scenarios {
-  Reply, TestClient, anonymous, as_user, checkpoint, day, kill, move_clock, start, wait,
+  Reply, TestClient, anonymous, as_user, becomes_true, checkpoint, day, kill, move_clock, start,
+  wait,
 }
 import server/test_db
 
@@ -441,8 +443,8 @@ test "a sheet keeps a code's zeros, and a name can't break a row or run as a for
 
 // Returns once the pass of 02:00 on Tuesday has ended.
 fn pass_the_night() {
-  skip(16h + 59m)
-  wait(2m)
+  skip(17h)
+  wait(15s)
 }
 
 // Only a saved plan can be older than the request for it.
@@ -522,4 +524,100 @@ test "a withdrawn week has no plan, even if one was saved" {
     pass_the_night()
     expect office.delete("weeks/{next_week}") == 204 and office.plan().status() == 404
   })
+}
+
+// ## Races and failures
+
+test "returns that arrive in the middle of the pass are never missed" {
+  set_time_limit(5m)
+  with_server(() => {
+    office = county()
+    first = time.Date.parse(next_week) else panic("a date")
+    weeks = List.filled_by(20, i => "{first.plus_days(7 * i) else panic("a date")}")
+    for week in weeks { expect office.request(week, 150) == 204 }
+    skip(16h + 59m + 58s)
+
+    // This starts as soon as the first plan has been saved, while the others are being worked out.
+    while test_db.rows("select 1 from saved_plan").is_empty() { wait(10ms) }
+    expect office.record("north", "2027-02-22", 100, 75) == 204
+    expect becomes_true(1m, () => test_db.rows("select 1 from saved_plan").size == weeks.size)
+    expect test_db.rows("select distinct history_version from saved_plan").size == 2
+
+    for week in weeks { expect office.total(week) == 267 }
+  })
+}
+
+test "whatever fails, a plan follows the history that was saved" {
+  set_time_limit(5m)
+  with_server(() => {
+    office = county()
+    pass_the_night()
+    expect office.is_saved() and office.get("yields").int_at("areas.0.mailed") == 100
+
+    reply = simulate(() => office.send([mailing("north", "2027-02-22", 100, 75)]))
+    is_recorded = office.get("mailings").int_at("items.size") == 3
+    expect is_recorded or reply.end is not :status(204)
+    expect office.total() == if is_recorded { 267 } else { 400 }
+  })
+}
+
+// The courts have different codes and weeks. Otherwise their pages would have the same cursors,
+// which would look like a leak.
+fn set_up_court(name: Str) -> Customer {
+  office = open_office(name)
+  for code in ["{name}-north", "{name}-south"] {
+    expect office.set_area(code, 30_000, 600, "Area of {name}") == 204
+    expect office.record(code, "2027-02-15", 100, 25) == 204
+  }
+
+  expect office.set_area("{name}-spare", 10, 5, "Spare of {name}") == 204
+  weeks = if name == access_test.names[0] {
+    [next_week, "2027-03-15"]
+  } else {
+    ["2027-03-22", "2027-03-29"]
+  }
+
+  for week in weeks { expect office.request(week, 150) == 204 }
+  expect office.plan(weeks[0]).status() == 200
+    and office.get("weeks/{weeks[0]}/plan.csv").status() == 200
+
+  clerk = hire(office.court, "{name}'s clerk", "clerk")
+  scheduler = hire(office.court, "{name}'s scheduler", "scheduler")
+  (spare_id, spare) = add_account("{name}'s spare")
+  expect set_duty(office.court, spare_id, "administrator").status() == 204
+
+  // The test copies requests that it couldn't make up.
+  expect office.set_area("{name}-gone", 10, 5) == 204
+  expect office.record("{name}-gone", "2027-02-15", 100, 25) == 204
+  expect office.delete("mailings/{name}-gone/2027-02-15") == 204
+  expect office.delete("areas/{name}-gone") == 204
+  for list in ["areas", "mailings", "members", "weeks"] {
+    expect office.get("{list}?after={office.get("{list}?limit=1").text_at("next")}").status() == 200
+  }
+
+  Customer {
+    people: [office.client, clerk, scheduler],
+    staff: [admin()],
+    staff_only: ["/accounts/*", "POST /courts", "/courts/:court/members/:account"],
+    never_changes: [
+      ([clerk], "select * from request"),
+      ([scheduler], "select * from mailing"),
+      ([scheduler], "select * from area"),
+      ([office.client], "select * from membership"),
+    ],
+    leavers: [(spare, admin().new_request("DELETE", "{office.court}/members/{spare_id}", ""))],
+  }
+}
+
+// This finds each route by itself, and fails if one court can see or change another's data.
+test "each route keeps courts apart" {
+  set_time_limit(10m)
+
+  // Any court may add a row of its own with the same week or code as another's.
+  exceptions: List<access_test.Exception> = [
+    :shared_input("PUT /courts/:court/weeks/:week", "week"),
+    :shared_input("PUT /courts/:court/areas/:code", "code"),
+  ]
+
+  access_test.run(with_server, set_up_court, exceptions, read_rows: test_db.rows)
 }
