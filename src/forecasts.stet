@@ -17,8 +17,11 @@ import ./shares { Pool }
 import ./yields
 
 pub fn add_routes(edit router: http.Router<Text>) {
-  router.query("GET /courts/:court/weeks/:week/plan", show)
-  router.query("GET /courts/:court/weeks/:week/plan.csv", download)
+  // The largest court's plan takes half of the usual limit, which a slower machine could exceed.
+  router.with(http.Options { cpu: 2s }, group => {
+    group.query("GET /courts/:court/weeks/:week/plan", show)
+    group.query("GET /courts/:court/weeks/:week/plan.csv", download)
+  })
 }
 
 pub data Forecast { week: Week, computed_at: Moment, plan: Plan }
