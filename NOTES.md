@@ -25,3 +25,24 @@
 5. Once new returns are recorded, nobody is given a plan from the older history. The same goes for a
    changed area or headcount.
 6. Nobody sees or changes the data of a court that they don't work for.
+
+## Other rules
+- All of an area's mailings count equally toward its yield, however old they are.
+- A mailing's week is the one in which it went out, so it has to have begun. A headcount's week is
+  the one in which the jurors serve, and it can't be changed once that has begun.
+- A batch of mailings is saved whole or not at all. It may name an area's week only once, and no
+  mailing may have more returns than summonses.
+- Shares are rounded to the nearest summons (Webster's method), so a very small area may get none.
+  Of areas that tie for a summons, the one whose code sorts first gets it.
+- A short week's plan is the smallest that brings every juror to be had. A court with no areas is
+  short, and has none to name.
+- A plan isn't a record of what was mailed. Even a past week's follows today's history and areas.
+- A saved plan that's out of date is worked out again when it's asked for, with no wait for the night.
+- The nightly pass logs each short week. If the server was down at its hour, it runs at the next start.
+- An area with recorded mailings can't be removed. To stop mailing it, set its addresses to zero.
+- An area's code has up to 40 ASCII letters, digits, `-` and `_`, and doesn't begin with `-`. Its
+  case matters.
+- A court may have 1,000 areas, and headcounts up to 260 weeks ahead. No count that's entered may be
+  over 100 million, and no batch of mailings over 1 MiB.
+- Staff see a court's data only if they have a duty there. Whoever has none gets 404.
+- In the CSV, a name that a spreadsheet would run as a formula has a `'` before it.
