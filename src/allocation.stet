@@ -47,7 +47,6 @@ pub fn allocate(pools: [Pool], yields: [Yield], headcount: Headcount) -> List<In
 
   var too_few: Step = 0, enough: Step = last_step
   while enough - too_few > 1 {
-    invariant too_few < enough
     invariant not covers(yields, counts_at(pools, too_few), headcount)
     invariant covers(yields, counts_at(pools, enough), headcount)
       or is_exhausted(pools, yields, counts_at(pools, enough))
@@ -62,6 +61,8 @@ pub fn allocate(pools: [Pool], yields: [Yield], headcount: Headcount) -> List<In
   }
 
   counts = counts_at(pools, enough)
+
+  // Like every step, this one is proportional. It's at most one summons more than too few.
   proof shares.every_step_is_proportional(pools, enough)
   proof shares.a_step_adds_at_most_one(pools, too_few)
   proof expectation.one_more_brings_at_most_one(

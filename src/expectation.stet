@@ -35,6 +35,7 @@ pub fn expected_jurors(yields: [Yield], counts: [Int]) -> Fraction {
 
   var top = Integer.from_int(0), bottom = Integer.from_int(1)
   for i, area in yields {
+    // The fraction is the sum for the areas so far.
     invariant top.value() == numerator(yields, counts, i)
     invariant bottom.value() == denominator(yields, i)
 

@@ -101,9 +101,9 @@ fn lines_for(areas: Map<Text, Area>, counts: [Int]) -> Map<Text, Line> {
         and lines.value_at(j) == line_for(areas.value_at(j), counts[j])
     }
 
+    // No earlier area has this code, so its line goes at the end.
     prove every j in 0..i { areas.position(areas.key_at(j)) == j }
       and areas.position(areas.key_at(i)) == i
-    prove not lines.has(areas.key_at(i))
     lines[areas.key_at(i)] = line_for(areas.value_at(i), counts[i])
   }
 

@@ -91,6 +91,8 @@ proof fn close_rates_are_fair(a: Pool, to_a: Int, rate_a: Int, b: Pool, to_b: In
   require (2 * to_b + 1) * residents > 2 * rate_b * b.population
   claim is_fair(a, to_a, b, to_b)
 
+  // Cross-multiplied, the two sides differ by less than one unit of rate can add. That's under 1,
+  // and they're whole numbers.
   prove (2 * to_a - 1) * residents * b.population <= 2 * rate_a * a.population * b.population
   prove (2 * to_b + 1) * residents * a.population > 2 * rate_b * b.population * a.population
   prove rate_a * a.population * b.population <= (rate_b + 1) * a.population * b.population
