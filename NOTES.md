@@ -23,7 +23,7 @@
 3. No area is sent more summonses than it has eligible addresses.
 4. Areas are summoned in proportion to their populations, and no more people than the week needs.
 5. Once new returns are recorded, nobody is given a plan from the older history. The same goes for a
-   changed area or headcount.
+   changed area or headcount, and for a change that's made straight in the database.
 6. Nobody sees or changes the data of a court that they don't work for.
 
 ## Other rules

@@ -158,9 +158,8 @@ Areas is tables.OfTenant {
 
 pub fn areas(court: Court) -> sql.Rows<Areas> { Areas.readable(court) }
 
-// This is the only way to write an area, and as with mailings, it makes a new version.
 pub fn areas_to_change(edit tx: Tx, clerk: Clerk) -> sql.Writable<Areas> {
-  tx.must_change("update {Courts.writable(clerk.court)} set areas_version = areas_version + 1")
+  take_turn(edit tx, clerk)
   Areas.writable(clerk.court)
 }
 
@@ -175,13 +174,18 @@ Mailings is tables.OfTenant {
 
 pub fn mailings(court: Court) -> sql.Rows<Mailings> { Mailings.readable(court) }
 
-// This is the only way to write a mailing, and it gives the court's history a new version in the
-// same transaction. So whatever was worked out from the old one is out of date from the commit on.
 pub fn mailings_to_change(edit tx: Tx, clerk: Clerk) -> sql.Writable<Mailings> {
-  tx.must_change("update {Courts.writable(clerk.court)} set history_version = history_version + 1")
+  take_turn(edit tx, clerk)
   Mailings.writable(clerk.court)
 }
 
+// A write of an area or a mailing ends by changing its court's row. Locking that first keeps two
+// clerks' batches from deadlocking.
+fn take_turn(edit tx: Tx, clerk: Clerk) {
+  tx.execute("select 1 from {Courts.writable(clerk.court)} for no key update")
+}
+
+// The database raises these at each change of a court's mailings or areas (database.stet).
 pub data Versions { history_version: Int, areas_version: Int }
 pub Versions is Row
 

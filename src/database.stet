@@ -1,6 +1,7 @@
 // The tables.
 import server/cached
 import server/db
+import server/db_rules
 import server/idempotency_sql
 import server/jobs_sql
 
@@ -102,5 +103,60 @@ pub Migrations is db.Schema {
           foreign key (court_id, week) references request on delete cascade)
         """,
     ),
+
+    // Whoever writes a court's mailings or areas gives them a new version in the same transaction,
+    // so whatever was worked out from the old one is out of date from the commit on. A version is
+    // at least the time in microseconds. If it only counted, restoring a backup would have it used
+    // again for another history, while a running server still had the first one's yields.
+    db.step(
+      "create_raise_version",
+      """
+        create function raise_version() returns trigger
+        language plpgsql set search_path from current as $$
+        begin
+          execute format(
+            'update court set %1$I = greatest(%1$I + 1, $1) where %2$s',
+            tg_argv[0],
+            case tg_op when 'TRUNCATE' then 'true' else 'id in (select court_id from changed)' end)
+          using (extract(epoch from now()) * 1000000)::bigint;
+          return null;
+        end $$
+        """,
+    ).ignorable(),
+    db.step(
+      "version_each_change_of_mailing",
+      """
+        create trigger added after insert on mailing referencing new table as changed
+          for each statement execute function raise_version('history_version');
+        create trigger updated_from after update on mailing referencing old table as changed
+          for each statement execute function raise_version('history_version');
+        create trigger updated_to after update on mailing referencing new table as changed
+          for each statement execute function raise_version('history_version');
+        create trigger deleted after delete on mailing referencing old table as changed
+          for each statement execute function raise_version('history_version');
+        create trigger emptied after truncate on mailing
+          for each statement execute function raise_version('history_version')
+        """,
+    ).ignorable(),
+    db.step(
+      "version_each_change_of_area",
+      """
+        create trigger added after insert on area referencing new table as changed
+          for each statement execute function raise_version('areas_version');
+        create trigger updated_from after update on area referencing old table as changed
+          for each statement execute function raise_version('areas_version');
+        create trigger updated_to after update on area referencing new table as changed
+          for each statement execute function raise_version('areas_version');
+        create trigger deleted after delete on area referencing old table as changed
+          for each statement execute function raise_version('areas_version');
+        create trigger emptied after truncate on area
+          for each statement execute function raise_version('areas_version')
+        """,
+    ).ignorable(),
+    db_rules.on_update(
+      "versions_never_fall",
+      "court",
+      "new.history_version >= old.history_version and new.areas_version >= old.areas_version",
+    ).ignorable(),
   ]
 }

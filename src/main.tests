@@ -39,6 +39,15 @@ fn bypass_server(statement: sql.Statement) {
   with db.Pool = db.new_pool(), db.Db = test_db.of_scene() { _ = db.execute(statement) }
 }
 
+// As restoring a backup does, this writes rows with no new version, and with no rule checked.
+fn bypass_triggers(statement: sql.Statement) {
+  bypass_server("alter table mailing disable trigger user")
+  bypass_server("alter table court disable trigger user")
+  bypass_server(statement)
+  bypass_server("alter table mailing enable trigger user")
+  bypass_server("alter table court enable trigger user")
+}
+
 fn with_token(name: Str, token: Str) -> TestClient {
   as_user(name).with_header("authorization", "Bearer {token}")
 }
@@ -280,7 +289,7 @@ test "yields are kept until their own court's returns change" {
     expect office.get("yields").int_at("areas.0.qualified") == 10
 
     // This only shows once the history is read again.
-    bypass_server("update mailing set qualified = 20")
+    bypass_triggers("update mailing set qualified = 20")
     expect office.set_area("a", 950, 400) == 204 and other.record("a", "2027-02-15", 9, 1) == 204
     move_clock(day * 400)
     expect office.get("yields").int_at("areas.0.qualified") == 10
@@ -515,6 +524,80 @@ test "a saved plan isn't served once anything behind it has changed" {
 
     expect status == 204 and office.total() == total and not office.is_saved()
     expect office.sheet().sum(row => row.split('|').get(3)?.to_int() else panic("a count")) == total
+  })
+}
+
+// Each is a write that no route makes, and the total that it leads to. It starts at 500.
+fn outside_writes() -> List<(sql.Statement, Int)> {
+  [
+    ("insert into mailing values (1, 'north', '2027-02-22', 100, 0, 0, 0, 75)", 334),
+    ("update mailing set qualified = 25 where court_id = 1", 750),
+    ("delete from mailing where court_id = 1 and area = 'south'", 1_000),
+    ("truncate mailing", 0),
+    ("insert into area values (1, 'newer', 'Newer', 10000, 500)", 600),
+    ("update area set eligible_addresses = 30 where code = 'new'", 430),
+    ("delete from area where code = 'new'", 400),
+    ("update request set headcount = 75", 250),
+  ]
+}
+
+test "nor is it served after a change that's made straight in the database" {
+  with_server(() => {
+    office = county()
+    expect office.set_area("new", 10_000, 500) == 204
+    pass_the_night()
+    expect office.is_saved() and office.total() == 500
+
+    writes = outside_writes()
+    (write, total) = writes[each(0..writes.size)]
+    bypass_server(write)
+    expect office.total() == total and not office.is_saved()
+  })
+}
+
+test "rows that move to another court end both courts' plans, and no third court's" {
+  with_server(() => {
+    (giver, taker, other) = (county(), county("bo"), county("cy"))
+    expect giver.record("north", "2027-02-22", 100, 75) == 204
+    expect giver.set_area("new", 10_000, 500) == 204
+    pass_the_night()
+    expect [giver.total(), taker.total()] == [334, 400]
+
+    if each(true, false) {
+      bypass_server("update mailing set court_id = 2 where week = '2027-02-22'")
+      expect [giver.total(), taker.total()] == [500, 267]
+    } else {
+      bypass_server("update area set court_id = 2 where code = 'new'")
+      expect [giver.total(), taker.total()] == [267, 500]
+    }
+
+    expect other.is_saved()
+  })
+}
+
+test "a version can't be put back, which would revive an older plan" {
+  with_server(() => {
+    office = county()
+    pass_the_night()
+    expect office.record("north", "2027-02-22", 100, 75) == 204
+    expect office.set_area("new", 10_000, 500) == 204
+
+    expect bypass_server("update court set history_version = history_version - 1") fails _
+    expect bypass_server("update court set areas_version = areas_version - 1") fails _
+    expect office.total() == 334
+  })
+}
+
+test "yields that were kept before a backup was restored aren't taken for the new history's" {
+  with_server(() => {
+    office = county()
+    bypass_server("create table backup as select history_version from court")
+    expect office.record("north", "2027-02-22", 100, 75) == 204 and office.total() == 267
+
+    bypass_triggers("delete from mailing where week = '2027-02-22'")
+    bypass_triggers("update court set history_version = (table backup)")
+    expect office.total() == 400
+    expect office.record("south", "2027-02-22", 100, 0) == 204 and office.total() == 534
   })
 }
 
