@@ -1,6 +1,6 @@
 // The number of qualified jurors that a mailing is expected to bring, as an exact fraction. Each
 // area's yield has its own denominator, so a few areas are enough to outgrow any fixed width.
-import big { Integer }
+import big { Integer, Nat }
 import json { Json }
 
 // The fraction of an area's summonses that come back qualified.
@@ -52,18 +52,46 @@ pub fn Fraction.is_at_least(self, whole: Int) -> Bool {
   @numerator.compare(@denominator.mul_int(whole)) >= 0
 }
 
+// Whether `text` is two numbers with a slash between them, which make the fraction `top / bottom`.
+pub spec fn spells(text: [u8], top: Int, bottom: Int) -> Bool {
+  any shown: Fraction {
+    text
+        == signed_decimal(shown.numerator.value()) + "/" + signed_decimal(shown.denominator.value())
+      and shown.denominator.value() >= 1
+      and shown.numerator.value() * bottom == top * shown.denominator.value()
+  }
+}
+
 // Returns the fraction in lowest terms, as in "7/2" or "3/1".
 pub fn Fraction.text(self) -> Text {
-  common = @numerator.magnitude.gcd(@denominator.magnitude).to_integer()
-  "{divide(@numerator, common)}/{divide(@denominator, common)}"
+  proved require @denominator.value() >= 1
+  claim spells(result, @numerator.value(), @denominator.value())
+
+  shown = @cancel(@numerator.magnitude.gcd(@denominator.magnitude))
+  "{shown.numerator.decimal()}/{shown.denominator.decimal()}"
+}
+
+// Divides both parts by `factor`, if it goes into both. So the value stays the same whatever `gcd`
+// returns, which its library hasn't proved.
+fn Fraction.cancel(self, take factor: Nat) -> Fraction {
+  proved require @denominator.value() >= 1
+  claim result.denominator.value() >= 1
+  claim result.numerator.value() * @denominator.value()
+    == @numerator.value() * result.denominator.value()
+
+  divisor = factor.to_integer()
+  top = @numerator.div_rem_floor(divisor) else return self
+  bottom = @denominator.div_rem_floor(divisor) else return self
+  if not top.remainder.is_zero() or not bottom.remainder.is_zero() { return self }
+  Fraction { numerator: top.quotient, denominator: bottom.quotient }
 }
 
 pub fn Fraction.rounded_down(self) -> Int {
-  divide(@numerator, @denominator).to_int() else panic("no mailing brings that many jurors")
-}
+  proved require @denominator.value() >= 1
+  claim result * @denominator.value() <= @numerator.value() < (result + 1) * @denominator.value()
 
-fn divide(dividend: Integer, divisor: Integer) -> Integer {
-  (dividend.div_rem_floor(divisor) else panic("a denominator is never zero")).quotient
+  division = @numerator.div_rem_floor(@denominator) else panic("a denominator is never zero")
+  division.quotient.to_int() else panic("no mailing brings that many jurors")
 }
 
 // More summonses never bring fewer jurors.

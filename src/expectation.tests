@@ -19,3 +19,9 @@ test "a sum that's too close to a whole juror for floats still falls short" {
   expect expected.text() == "1000000000000999999999999/1000000000001000000000000"
   expect not expected.is_at_least(1) and expected.rounded_down() == 0
 }
+
+test "only a factor of both parts is canceled" {
+  expected = expected_jurors([rate(4, 6)], [1])
+  expect expected.cancel(Nat.from_u64(each(0, 3, 4, 5))) == expected
+  expect expected.cancel(Nat.from_u64(2)) == expected_jurors([rate(2, 3)], [1])
+}

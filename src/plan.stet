@@ -62,6 +62,15 @@ pub fn make(areas: Map<Text, Area>, headcount: Headcount) -> Plan {
   claim result.counts() == allocation.allocate(pools_of(areas), yields_of(areas), headcount)
   claim (result.status is :covered) == covers(yields_of(areas), result.counts(), headcount)
 
+  // Both figures are what the counts are expected to bring.
+  claim expectation.spells(
+    result.expected_qualified,
+    expectation.numerator(yields_of(areas), result.counts(), areas.size),
+    expectation.denominator(yields_of(areas), areas.size),
+  )
+  claim covers(yields_of(areas), result.counts(), result.expected_qualified_rounded_down)
+    and not covers(yields_of(areas), result.counts(), result.expected_qualified_rounded_down + 1)
+
   // A week is short only once every area has given all that it can, so each of them limits it.
   claim if result.status is :short {
     every code, _ in areas { result.limiting_areas.has(code) }
