@@ -22,6 +22,15 @@ pub type Status = covered | short
 pub type Limit = no_history | nobody_qualified | out_of_addresses
 pub Limit is Json
 
+spec fn Line.is_limited_by(self, limit: Limit) -> Bool {
+  match limit {
+    :no_history => @yield is none
+    :nobody_qualified => @yield is some(known) and known.qualified == 0
+    :out_of_addresses =>
+      @yield is some(known) and known.qualified > 0 and @summonses == @eligible_addresses
+  }
+}
+
 // Both maps are by the area's code.
 pub type Plan {
   pub readonly headcount: Headcount,
@@ -34,6 +43,15 @@ pub type Plan {
 }
   claim @total == maps.sum(@areas, line => line.summonses)
   claim every _, line in @areas { 0 <= line.summonses <= line.eligible_addresses }
+  claim (@status is :covered) == (@expected_qualified_rounded_down >= @headcount)
+
+  // A week is short only once every area has given all that it can, so each of them limits it.
+  claim every code, _ in @areas { @limiting_areas.has(code) == (@status is :short) }
+
+  // Only the plan's own areas are named, each for a reason that its line bears out.
+  claim every code, limit in @limiting_areas {
+    @areas.get(code) is some(line) and line.is_limited_by(limit)
+  }
 
 pub Plan is Json
 
@@ -47,17 +65,27 @@ fn yields_of(areas: Map<Text, Area>) -> List<Yield> {
   areas.values().map(area => area.yield else Yield { qualified: 0, mailed: 1 })
 }
 
-fn pools_of(areas: Map<Text, Area>) -> List<Pool> { areas.values().map(area => area.pool) }
+fn pools_of(areas: Map<Text, Area>) -> List<Pool> {
+  claim result.size == areas.size
+  claim every i, area in areas.values() { result[i] == area.pool }
+
+  areas.values().map(area => area.pool)
+}
 
 pub spec fn Plan.counts(self) -> [Int] { @areas.values().map(line => line.summonses) }
+
+spec fn Line.shows(self, area: Area) -> Bool {
+  @name == area.name
+    and @population == area.pool.population
+    and @eligible_addresses == area.pool.addresses
+    and @yield == area.yield
+}
 
 // The areas are by code. Where they tie for a summons, the earlier gets it.
 pub fn make(areas: Map<Text, Area>, headcount: Headcount) -> Plan {
   require areas.size <= max_areas
   claim result.headcount == headcount and result.areas.keys() == areas.keys()
-  claim every i in 0..areas.size {
-    result.areas.value_at(i).summonses <= areas.value_at(i).pool.addresses
-  }
+  claim every i in 0..areas.size { result.areas.value_at(i).shows(areas.value_at(i)) }
 
   claim result.counts() == allocation.allocate(pools_of(areas), yields_of(areas), headcount)
   claim (result.status is :covered) == covers(yields_of(areas), result.counts(), headcount)
@@ -70,13 +98,6 @@ pub fn make(areas: Map<Text, Area>, headcount: Headcount) -> Plan {
   )
   claim covers(yields_of(areas), result.counts(), result.expected_qualified_rounded_down)
     and not covers(yields_of(areas), result.counts(), result.expected_qualified_rounded_down + 1)
-
-  // A week is short only once every area has given all that it can, so each of them limits it.
-  claim if result.status is :short {
-    every code, _ in areas { result.limiting_areas.has(code) }
-  } else {
-    result.limiting_areas.is_empty()
-  }
 
   yields = yields_of(areas)
   counts = allocation.allocate(pools_of(areas), yields, headcount)
@@ -131,7 +152,9 @@ fn line_for(area: Area, summonses: Int) -> Line {
 
 // Only for a short week, in which every area that yields anyone has run out of addresses.
 fn limits_of(areas: Map<Text, Area>) -> Map<Text, Limit> {
-  claim every code, _ in areas { result.has(code) }
+  claim every code: Text {
+    result.get(code) == areas.get(code).map(area => limit_of(area))
+  }
 
   var limits = Map<Text, Limit>()
   for code, area in areas { limits[code] = limit_of(area) }

@@ -38,4 +38,20 @@ test "a plan reads back from JSON, unless it breaks a rule" {
   expect json.try_decode<Plan>(text) == plan
   expect json.try_decode<Plan>(text.replace(`"total":50`, `"total":51`)) is none
   expect json.try_decode<Plan>(text.replace(`addresses":90`, `addresses":29`)) is none
+  expect json.try_decode<Plan>(text.replace(`"headcount":10`, `"headcount":11`)) is none
+}
+
+test "a short plan doesn't read back with a limiting area that's missing, foreign or wrong" {
+  plan = make(county(), 31)
+  text = json.encode(plan)
+  expect json.try_decode<Plan>(text) == plan
+
+  (right, wrong) = each(
+    (`,"c":"no_history"`, ""),
+    (`"c":"no_history"`, `"c":"no_history","d":"no_history"`),
+    (`"no_history"`, `"nobody_qualified"`),
+    (`"nobody_qualified"`, `"out_of_addresses"`),
+    (`addresses":90`, `addresses":91`),
+  )
+  expect json.try_decode<Plan>(text.replace(right, wrong)) is none
 }
