@@ -10,6 +10,9 @@
 - **What about summonses that never come back?** The spec has four kinds of return, and no kind for
   silence. A yield is qualified returns over summonses *mailed*, so silence lowers it. So does a
   mailing that's recorded before its returns are in, until it's recorded again.
+- **Who gets a summons that two areas tie for?** The one whose code sorts first, whatever their
+  yields. So a total is the smallest that keeps to that rule, and breaking the tie another way could
+  save a few summonses: fewer than there are areas in the tie.
 - **When is the mailing cutoff?** The spec gives neither a day nor a time. So the pass refreshes
   every week that hasn't begun, every night, at an hour that the operator sets before the cutoff.
   No plan is frozen at a cutoff, since one from older history may never be served.
@@ -33,7 +36,6 @@
 - A batch of mailings is saved whole or not at all. It may name an area's week only once, and no
   mailing may have more returns than summonses.
 - Shares are rounded to the nearest summons (Webster's method), so a very small area may get none.
-  Of areas that tie for a summons, the one whose code sorts first gets it.
 - A short week's plan is the smallest that brings every juror to be had. A court with no areas is
   short, and has none to name.
 - A plan isn't a record of what was mailed. Even a past week's follows today's history and areas.

@@ -1,6 +1,8 @@
 // Finds the smallest mailing by population that's expected to cover a headcount.
 import ./expectation { Yield, covers, expected_jurors }
-import ./shares { Pool, Step, counts_at, is_proportional, last_step, max_areas, max_people }
+import ./shares {
+  Pool, Step, counts_at, is_in_order, is_proportional, is_within, last_step, max_areas, max_people,
+}
 
 pub type Headcount = Int where 0 <= it <= max_people
 
@@ -12,9 +14,35 @@ pub spec fn is_exhausted(pools: [Pool], yields: [Yield], counts: [Int]) -> Bool 
 }
 
 // Whether mailing more is either needless or useless.
+pub spec fn suffices(pools: [Pool], yields: [Yield], counts: [Int], headcount: Int) -> Bool {
+  covers(yields, counts, headcount) or is_exhausted(pools, yields, counts)
+}
+
+// Whether every mailing by population that suffices sends at least these counts to each area.
+pub spec fn is_least(pools: [Pool], yields: [Yield], counts: [Int], headcount: Int) -> Bool {
+  every other: [Int] {
+    if is_in_order(pools, other) and suffices(pools, yields, other, headcount) {
+      is_within(counts, other)
+    }
+  }
+}
+
+// Whether nothing is mailed, or some area's last summons is needed, however little it adds. Unlike
+// `is_least`, this doesn't depend on how summonses are shared.
+pub spec fn has_none_to_spare(
+  pools: [Pool],
+  yields: [Yield],
+  counts: [Int],
+  headcount: Int,
+) -> Bool {
+  (every count in counts { count == 0 }) or any i in 0..counts.size {
+    counts[i] > 0 and not suffices(pools, yields, counts.with_item_at(i, counts[i] - 1), headcount)
+  }
+}
+
 fn is_enough(pools: [Pool], yields: [Yield], counts: [Int], headcount: Headcount) -> Bool {
   require yields.size == pools.size, counts.size == pools.size
-  claim result == (covers(yields, counts, headcount) or is_exhausted(pools, yields, counts))
+  claim result == suffices(pools, yields, counts, headcount)
 
   if expected_jurors(yields, counts).is_at_least(headcount) { return true }
   for i, pool in pools {
@@ -32,24 +60,25 @@ pub fn allocate(pools: [Pool], yields: [Yield], headcount: Headcount) -> List<In
   claim result.size == pools.size
   claim every i, pool in pools { 0 <= result[i] <= pool.addresses }
   claim covers(yields, result, headcount) or is_exhausted(pools, yields, result)
-  claim is_proportional(pools, result)
+  claim is_proportional(pools, result) and is_in_order(pools, result)
 
   // People aren't summoned for nothing.
+  claim is_least(pools, yields, result, headcount)
+  claim has_none_to_spare(pools, yields, result, headcount)
   claim not covers(yields, result, headcount + 1)
   claim if headcount == 0 or yields.all(area => area.qualified == 0) {
     every count in result { count == 0 }
   }
 
   nobody = counts_at(pools, 0)
-  proof shares.every_step_is_proportional(pools, 0)
+  proof shares.every_step_is_in_order(pools, 0)
   proof expectation.nobody_brings_none(yields, nobody, yields.size)
   if is_enough(pools, yields, nobody, headcount) { return nobody }
 
   var too_few: Step = 0, enough: Step = last_step
   while enough - too_few > 1 {
-    invariant not covers(yields, counts_at(pools, too_few), headcount)
-    invariant covers(yields, counts_at(pools, enough), headcount)
-      or is_exhausted(pools, yields, counts_at(pools, enough))
+    invariant not suffices(pools, yields, counts_at(pools, too_few), headcount)
+    invariant suffices(pools, yields, counts_at(pools, enough), headcount)
     decreases enough - too_few
 
     middle = (too_few + enough) / 2
@@ -60,19 +89,8 @@ pub fn allocate(pools: [Pool], yields: [Yield], headcount: Headcount) -> List<In
     }
   }
 
-  counts = counts_at(pools, enough)
-
-  // Like every step, this one is proportional. It's at most one summons more than too few.
-  proof shares.every_step_is_proportional(pools, enough)
-  proof shares.a_step_adds_at_most_one(pools, too_few)
-  proof expectation.one_more_brings_at_most_one(
-    yields,
-    counts_at(pools, too_few),
-    counts,
-    shares.next_turn(too_few),
-    yields.size,
-  )
-  counts
+  proof first_step_that_suffices(pools, yields, headcount, too_few)
+  counts_at(pools, enough)
 }
 
 // A court never goes short of jurors that some other mailing would have brought it.
@@ -91,4 +109,84 @@ pub proof fn covers_whenever_possible(
   if is_exhausted(pools, yields, counts) {
     expectation.more_brings_more(yields, other, counts, yields.size)
   }
+}
+
+// Like every step, it's in order, and it's at most one summons more than the step before.
+proof fn first_step_that_suffices(pools: [Pool], yields: [Yield], headcount: Int, step: Step) {
+  require pools.size <= max_areas, yields.size == pools.size, step < last_step
+
+  spec too_few = counts_at(pools, step)
+  spec counts = counts_at(pools, step + 1)
+
+  require not suffices(pools, yields, too_few, headcount),
+    suffices(pools, yields, counts, headcount)
+
+  claim is_proportional(pools, counts) and is_in_order(pools, counts)
+  claim is_least(pools, yields, counts, headcount)
+  claim has_none_to_spare(pools, yields, counts, headcount)
+  claim not covers(yields, counts, headcount + 1)
+
+  at = shares.next_turn(step)
+  shares.every_step_is_in_order(pools, step)
+  shares.every_step_is_in_order(pools, step + 1)
+  shares.a_step_adds_at_most_one(pools, step)
+  expectation.one_more_brings_at_most_one(yields, too_few, counts, at, yields.size)
+
+  // The step does add a summons, and taking that away leaves too few again.
+  prove at < pools.size and counts[at] > too_few[at] by {
+    if at >= pools.size or counts[at] <= too_few[at] {
+      fewer_never_suffice(pools, yields, headcount, counts, too_few)
+    }
+  }
+
+  fewer_never_suffice(pools, yields, headcount, counts.with_item_at(at, counts[at] - 1), too_few)
+
+  prove every other: [Int] {
+    if is_in_order(pools, other) and suffices(pools, yields, other, headcount) {
+      is_within(counts, other)
+    }
+  } by {
+    others_go_as_far(pools, yields, headcount, too_few, counts, at, other)
+  }
+}
+
+// Another mailing that suffices is ahead of `too_few` somewhere, so it has the next summons too.
+proof fn others_go_as_far(
+  pools: [Pool],
+  yields: [Yield],
+  headcount: Int,
+  too_few: [Int],
+  counts: [Int],
+  at: Int,
+  other: [Int],
+) {
+  require yields.size == pools.size, 0 <= at < pools.size
+  require is_in_order(pools, too_few), is_in_order(pools, counts), is_in_order(pools, other)
+  require every i in 0..pools.size {
+    counts[i] <= too_few[i] + if i == at { 1 } else { 0 }
+  }
+
+  require not suffices(pools, yields, too_few, headcount), suffices(pools, yields, other, headcount)
+  claim is_within(counts, other)
+
+  if range_list(0, pools.size).first_where(i => other[i] > too_few[i]) is some(ahead) {
+    shares.ahead_once_is_never_behind(pools, other, too_few, ahead)
+    if counts[at] > other[at] { shares.ahead_once_is_never_behind(pools, counts, other, at) }
+  } else {
+    fewer_never_suffice(pools, yields, headcount, other, too_few)
+  }
+}
+
+proof fn fewer_never_suffice(
+  pools: [Pool],
+  yields: [Yield],
+  headcount: Int,
+  fewer: [Int],
+  too_few: [Int],
+) {
+  require yields.size == pools.size, is_in_order(pools, too_few), is_within(fewer, too_few)
+  require not suffices(pools, yields, too_few, headcount)
+  claim not suffices(pools, yields, fewer, headcount)
+
+  expectation.more_brings_more(yields, fewer, too_few, yields.size)
 }

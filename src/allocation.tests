@@ -20,6 +20,16 @@ test "areas that tie are given only the summonses that are needed" {
   expect counts_for(List.filled(3, (500, 100, 1, 2)), 5) == [4, 3, 3]
 }
 
+test "a tie goes to the earlier area, even if the later one's summons would have been enough" {
+  expect counts_for([(500, 100, 0, 2), (500, 100, 2, 2)], 1) == [1, 1]
+  expect counts_for([(500, 100, 2, 2), (500, 100, 0, 2)], 1) == [1, 0]
+}
+
+test "where yields are low, not one summons is to spare" {
+  areas = [(3_000_000, 3_000_000, 1, 100_000), (1_000_000, 1_000_000, 1, 100_000)]
+  expect counts_for(areas, 8) == [600_000, 200_000]
+}
+
 test "other areas make up for one that runs out of addresses" {
   areas = [(6_000, 10, 1, 2), (3_000, 900, 1, 2), (1_000, 900, 1, 2)]
   expect counts_for(areas, 45) == [10, 60, 20]

@@ -90,6 +90,14 @@ pub fn make(areas: Map<Text, Area>, headcount: Headcount) -> Plan {
   claim result.counts() == allocation.allocate(pools_of(areas), yields_of(areas), headcount)
   claim (result.status is :covered) == covers(yields_of(areas), result.counts(), headcount)
 
+  // No mailing by population that would do has a smaller total.
+  claim every other: [Int] {
+    if shares.is_in_order(pools_of(areas), other)
+        and allocation.suffices(pools_of(areas), yields_of(areas), other, headcount) {
+      result.total <= other.sum()
+    }
+  }
+
   // Both figures are what the counts are expected to bring.
   claim expectation.spells(
     result.expected_qualified,

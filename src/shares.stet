@@ -62,14 +62,41 @@ pub spec fn is_proportional(pools: [Pool], counts: [Int]) -> Bool {
   }
 }
 
-pub proof fn every_step_is_proportional(pools: [Pool], step: Step) {
+// Whether area `a`'s summons number `nth_a` is due before area `b`'s number `nth_b`. An area's nth
+// is due when its share reaches n - 1/2, and of two that tie, the earlier area's comes first.
+pub spec fn is_due_before(pools: [Pool], a: Int, nth_a: Int, b: Int, nth_b: Int) -> Bool {
+  if not (0 <= a < pools.size and 0 <= b < pools.size) { return false }
+  due_a = (2 * nth_a - 1) * pools[b].population
+  due_b = (2 * nth_b - 1) * pools[a].population
+  due_a < due_b or (due_a == due_b and a < b)
+}
+
+// Whether this is a mailing by population: it's within the areas' addresses, and each summons in it
+// was due before any that's left to send.
+pub spec fn is_in_order(pools: [Pool], counts: [Int]) -> Bool {
+  counts.size == pools.size
+    and (every i, pool in pools { 0 <= counts[i] <= pool.addresses })
+    and every a in 0..pools.size {
+      every b in 0..pools.size {
+        counts[b] == pools[b].addresses or is_due_before(pools, a, counts[a], b, counts[b] + 1)
+      }
+    }
+}
+
+// Whether no area is sent more by `fewer` than by `more`.
+pub spec fn is_within(fewer: [Int], more: [Int]) -> Bool {
+  fewer.size == more.size and every i in 0..fewer.size { fewer[i] <= more[i] }
+}
+
+pub proof fn every_step_is_in_order(pools: [Pool], step: Step) {
   require pools.size <= max_areas
-  claim is_proportional(pools, counts_at(pools, step))
+  claim is_in_order(pools, counts_at(pools, step))
+    and is_proportional(pools, counts_at(pools, step))
 
   counts = counts_at(pools, step)
   prove every a in 0..pools.size {
     every b in 0..pools.size {
-      counts[b] >= pools[b].addresses or is_fair(pools[a], counts[a], pools[b], counts[b])
+      counts[b] == pools[b].addresses or is_due_before(pools, a, counts[a], b, counts[b] + 1)
     }
   } by {
     if counts[b] < pools[b].addresses {
@@ -91,12 +118,37 @@ proof fn close_rates_are_fair(a: Pool, to_a: Int, rate_a: Int, b: Pool, to_b: In
   require (2 * to_b + 1) * residents > 2 * rate_b * b.population
   claim is_fair(a, to_a, b, to_b)
 
+  // They can only tie if a's rate is the higher, which makes it the earlier area.
+  claim if rate_a <= rate_b {
+    (2 * to_a - 1) * b.population < (2 * to_b + 1) * a.population
+  }
+
   // Cross-multiplied, the two sides differ by less than one unit of rate can add. That's under 1,
   // and they're whole numbers.
   prove (2 * to_a - 1) * residents * b.population <= 2 * rate_a * a.population * b.population
   prove (2 * to_b + 1) * residents * a.population > 2 * rate_b * b.population * a.population
   prove rate_a * a.population * b.population <= (rate_b + 1) * a.population * b.population
+  prove if rate_a <= rate_b {
+    rate_a * a.population * b.population <= rate_b * a.population * b.population
+  }
+
   prove 2 * a.population * b.population <= residents
+}
+
+// Of two mailings by population, one that sends more to some area sends no fewer to any.
+pub proof fn ahead_once_is_never_behind(pools: [Pool], ahead: [Int], behind: [Int], at: Int) {
+  require is_in_order(pools, ahead), is_in_order(pools, behind)
+  require 0 <= at < pools.size, ahead[at] > behind[at]
+  claim is_within(behind, ahead)
+
+  prove every i in 0..pools.size { behind[i] <= ahead[i] } by {
+    if behind[i] > ahead[i] {
+      prove is_due_before(pools, at, ahead[at], i, ahead[i] + 1)
+      prove is_due_before(pools, i, behind[i], at, behind[at] + 1)
+      prove (2 * ahead[at] - 1) * pools[i].population >= (2 * behind[at] + 1) * pools[i].population
+      prove (2 * behind[i] - 1) * pools[at].population >= (2 * ahead[i] + 1) * pools[at].population
+    }
+  }
 }
 
 // The area whose rate goes up after this step.
