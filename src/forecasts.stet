@@ -35,6 +35,12 @@ pub type Stamped { basis: Basis, pub readonly forecast: Forecast }
 
 // It's none if the week has no headcount.
 fn basis_of(edit tx: Tx, court: Court, week: Week) -> Basis? {
+  claim if succeeds and result is some(basis) {
+    any access.versions(_, whose) returned versions {
+      identical(whose, court) and basis.versions == versions
+    }
+  }
+
   headcount =
     try tx.one<Headcount>("select headcount from {access.requests(court)} where week = {week}")
   Basis { versions: access.versions(edit tx, court), headcount }
@@ -54,7 +60,26 @@ fn work_out(edit tx: Tx, court: Court, week: Week, headcount: Headcount) -> Fore
   Forecast { week, computed_at: Clock.now(), plan: plan.make(by_code, headcount) }
 }
 
+spec fn is_worked_out(forecast: Forecast, court: Court, week: Week, basis: Basis) -> Bool {
+  any work_out(_, whose, when, headcount) returned made {
+    identical(whose, court)
+      and when == week
+      and headcount == basis.headcount
+      and identical(made, forecast)
+  }
+}
+
 pub fn afresh(edit tx: Tx, court: Court, week: Week) -> Stamped? {
+  // A plan is stamped with the basis that the transaction which worked it out saw.
+  claim if succeeds and result is some(stamped) {
+    any basis_of(_, whose, when) returned some(basis) {
+      identical(whose, court)
+        and when == week
+        and stamped.basis == basis
+        and is_worked_out(stamped.forecast, court, week, basis)
+    }
+  }
+
   basis = try basis_of(edit tx, court, week)
   Stamped { basis, forecast: work_out(edit tx, court, week, basis.headcount) }
 }
@@ -62,6 +87,11 @@ pub fn afresh(edit tx: Tx, court: Court, week: Week) -> Stamped? {
 data Saved is Row { week: Week, basis: Basis, forecast: json.AsText<Forecast> }
 
 pub fn save(edit tx: Tx, court: Court, stamped: Stamped) {
+  // It keeps that stamp, however the court's basis has moved on since.
+  claim before Tx.insert<access.SavedPlans, sql.OneOwner, Saved>(_, _, row) {
+    row.basis == stamped.basis and identical(row.forecast.value, stamped.forecast)
+  }
+
   week = stamped.forecast.week
   if basis_of(edit tx, court, week) is none { return }  // The headcount has just been withdrawn.
 
@@ -70,11 +100,35 @@ pub fn save(edit tx: Tx, court: Court, stamped: Stamped) {
   tx.insert(plans, Saved { week, basis: stamped.basis, forecast: json.AsText(stamped.forecast) })
 }
 
+fn last_saved(edit tx: Tx, court: Court, week: Week) -> Saved? {
+  tx.one<Saved>("select * from {access.saved_plans(court)} where week = {week}")
+}
+
+spec fn is_saved_with(forecast: Forecast, court: Court, week: Week, basis: Basis) -> Bool {
+  any last_saved(_, whose, when) returned some(saved) {
+    identical(whose, court)
+      and when == week
+      and saved.basis == basis
+      and identical(saved.forecast.value, forecast)
+  }
+}
+
 // Every plan that's served comes from here.
 fn current(edit tx: Tx, court: Court, week: Week) -> Forecast {
+  // It's worked out now, or else it was stamped with the basis as that is now.
+  claim if succeeds {
+    any basis_of(_, whose, when) returned some(basis) {
+      identical(whose, court)
+        and when == week
+        and (is_worked_out(result, court, week, basis) or is_saved_with(result, court, week, basis))
+    }
+  }
+
   basis = error.found(basis_of(edit tx, court, week))
-  saved = tx.one<Saved>("select * from {access.saved_plans(court)} where week = {week}")
-  if saved is some(found) and found.basis == basis { return found.forecast.value }
+  if last_saved(edit tx, court, week) is some(found) and found.basis == basis {
+    return found.forecast.value
+  }
+
   work_out(edit tx, court, week, basis.headcount)
 }
 

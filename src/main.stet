@@ -6,6 +6,7 @@ import keys
 import settings
 import system
 import time
+import server/cached
 import server/config
 import server/db { Db, Tx }
 import server/http
@@ -20,6 +21,11 @@ import ./headcounts
 import ./mailings
 import ./nightly
 import ./yields
+
+// No route or job gets at a saved plan or at kept yields, but through the functions that are proved
+// to compare their versions.
+claim never uses access.saved_plans except [forecasts.current, forecasts.save]
+claim never uses cached.get except [yields.of_court]
 
 fn add_routes(edit router: http.Router<Text>, refresh_hour: time.Hour) {
   accounts.add_routes(edit router)
