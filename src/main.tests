@@ -419,8 +419,8 @@ data SheetRow is csv.Csv {
   limit: Text,
 }
 
-fn Office.sheet(self) -> List<Text> {
-  csv.decode<SheetRow>(@get("weeks/{next_week}/plan.csv").body, ',').map(row => {
+fn Office.sheet(self, week: Str = next_week) -> List<Text> {
+  csv.decode<SheetRow>(@get("weeks/{week}/plan.csv").body, ',').map(row => {
     "{row.week}|{row.area}|{row.name}|{row.summonses}|{row.week_status}|{row.limit}"
   })
 }
@@ -606,6 +606,179 @@ test "a withdrawn week has no plan, even if one was saved" {
     office = county()
     pass_the_night()
     expect office.delete("weeks/{next_week}") == 204 and office.plan().status() == 404
+  })
+}
+
+// ## A plain model
+// It uses none of the server's code, and has so few values that areas often tie or run out.
+
+// In the order of their bytes, which settles ties.
+table Town | code: Str {
+  first    | "Z"
+  second   | "a"
+  third    | "b"
+}
+
+type Residents = Int where 1 <= it <= 4
+type Few = Int where 0 <= it <= 12
+
+type Action =
+  | set_area(Town, Residents, Few)
+  | remove_area(Town)
+  | record(Town, Bool, Few, Few)
+  | remove_mailing(Town, Bool)
+  | request(Few)
+  | night
+
+type Actions = List<Action> where it.size <= 8
+
+data PlainArea { population: Int, addresses: Int, mailings: Map<Text, (Int, Int)> = Map() }
+
+fn PlainArea.qualified(self) -> Int { @mailings.values().sum(sent => sent.0) }
+
+fn PlainArea.mailed(self) -> Int { @mailings.values().sum(sent => sent.1) }
+
+fn PlainArea.limit(self) -> Str {
+  if @mailings.is_empty() { return "no_history" }
+  if @qualified() == 0 { "nobody_qualified" } else { "out_of_addresses" }
+}
+
+data PlainCourt { areas: Map<Text, PlainArea> = Map(), headcount: Int = 0 }
+
+// It's still upcoming after every night of a test.
+const far_week: Str = "2027-04-05"
+
+fn past_week(is_latest: Bool) -> Text {
+  if is_latest { "2027-02-22" } else { "2019-01-07" }
+}
+
+// Takes the action on the server too.
+fn PlainCourt.act(edit self, office: Office, action: Action) {
+  match action {
+    :set_area(town, population, addresses) => {
+      expect office.set_area(town.code, population, addresses, "Town {town.code}") == 204
+      edit area = @areas.get_or_insert(town.code, PlainArea { population, addresses })
+      area.population = population
+      area.addresses = addresses
+    }
+    :remove_area(town) => {
+      status = office.delete("areas/{town.code}")
+      area = @areas.get(town.code) else {
+        expect status == 404
+        return
+      }
+
+      expect status == if area.mailings.is_empty() { 204 } else { 409 }
+      if status == 204 { _ = @areas.swap_remove(town.code) }
+    }
+    :record(town, is_latest, qualified, silent) => {
+      mailed = 6 + qualified + silent
+      status = office.record(town.code, past_week(is_latest), mailed, qualified)
+      expect status == if @areas.has(town.code) { 204 } else { 400 }
+      if edit @areas.get(town.code) is some(area) {
+        area.mailings[past_week(is_latest)] = (Int(qualified), mailed)
+      }
+    }
+    :remove_mailing(town, is_latest) => {
+      status = office.delete("mailings/{town.code}/{past_week(is_latest)}")
+      edit area = @areas.get(town.code) else {
+        expect status == 404
+        return
+      }
+
+      expect status
+        == if area.mailings.swap_remove(past_week(is_latest)) is none { 404 } else { 204 }
+    }
+    :request(headcount) => {
+      expect office.request(far_week, headcount) == 204
+      @headcount = headcount
+    }
+    :night => {
+      skip(day)
+      wait(15s)
+      expect office.is_saved(far_week)
+    }
+  }
+}
+
+// Returns the counts, and the jurors that they bring, in parts of which `whole` make one.
+fn deal(areas: [PlainArea], headcount: Int, whole: Int) -> (List<Int>, Int) {
+  var counts = List.filled(areas.size, 0), brought = 0
+  while brought < headcount * whole {
+    open = List.filled_by(areas.size, i => i).filter(i => counts[i] < areas[i].addresses)
+    if open.all(i => areas[i].qualified() == 0) { break }
+
+    // Every population divides 12.
+    next = open.min_by(i => ((2 * counts[i] + 1) * 12 / areas[i].population, i)) else break
+    counts[next] += 1
+    brought += areas[next].qualified() * whole / max(areas[next].mailed(), 1)
+  }
+
+  (counts, brought)
+}
+
+// Compares every field of the plan, and every cell of its sheet.
+fn PlainCourt.expect_plan(self, office: Office) {
+  codes = @areas.keys().sorted()
+  areas = codes.map(code => copy @areas[code])
+  var whole = 1
+  for area in areas { whole *= max(area.mailed(), 1) }
+  (counts, brought) = deal(areas, @headcount, whole)
+  status = if brought >= @headcount * whole { "covered" } else { "short" }
+
+  var lines = json.object(), limits = json.object(), sheet = List<Text>()
+  for i, code in codes {
+    area = areas[i]
+    var line = json.object()
+      .text("name", "Town {code}")
+      .int("population", area.population)
+      .int("eligible_addresses", area.addresses)
+    if area.mailed() > 0 {
+      yield = json.object().int("qualified", area.qualified()).int("mailed", area.mailed())
+      line = line.object("yield", yield)
+    }
+
+    lines = lines.object(code, line.int("summonses", counts[i]))
+    limit = if status == "short" { area.limit() } else { "" }
+    if limit != "" { limits = limits.text(code, limit) }
+    sheet.push("{far_week}|{code}|Town {code}|{counts[i]}|{status}|{limit}")
+  }
+
+  common = brought.gcd(whole)
+  plan = json.object()
+    .int("headcount", @headcount)
+    .text("status", status)
+    .int("total", counts.sum())
+    .text("expected_qualified", "{brought / common}/{whole / common}")
+    .int("expected_qualified_rounded_down", brought / whole)
+    .object("limiting_areas", limits)
+    .object("areas", lines)
+  expect office.plan(far_week).json_at("plan") == plan.finish()
+  expect office.sheet(far_week) == sheet
+}
+
+test "after any changes, the plan and its sheet agree with a plain model" (actions: Actions) {
+  set_time_limit(5m)
+  with_server(() => {
+    office = open_office()
+    var court = PlainCourt {}
+
+    // These leave a saved plan and kept yields, which the other actions can make stale.
+    opening: List<Action> = [
+      :set_area(:second, 2, 12),
+      :set_area(:first, 2, 9),
+      :record(:first, false, 5, 0),
+      :record(:second, true, 7, 2),
+      :request(4),
+      :night,
+    ]
+    for action in opening { court.act(office, action) }
+    court.expect_plan(office)
+
+    for action in actions {
+      court.act(office, action)
+      court.expect_plan(office)
+    }
   })
 }
 
