@@ -12,6 +12,7 @@ import server/scenarios {
   wait,
 }
 import server/test_db
+import server/two_worlds
 
 with scenarios
 
@@ -768,6 +769,7 @@ test "after any changes, the plan and its sheet agree with a plain model" (actio
       :set_area(:second, 2, 12),
       :set_area(:first, 2, 9),
       :record(:first, false, 5, 0),
+      :record(:first, true, 3, 1),
       :record(:second, true, 7, 2),
       :request(4),
       :night,
@@ -814,6 +816,30 @@ test "whatever fails, a plan follows the history that was saved" {
     is_recorded = office.get("mailings").int_at("items.size") == 3
     expect is_recorded or reply.end is not :status(204)
     expect office.total() == if is_recorded { 267 } else { 400 }
+  })
+}
+
+test "a plan that's read as returns arrive has all of them or none, and spoils no later one" {
+  with_server(() => {
+    office = county()
+    batch = [mailing("north", "2027-02-22", 100, 75), mailing("south", "2027-02-22", 100, 25)]
+
+    // No yields are kept yet. The readers start at intervals, so that some span the clerk's commit.
+    totals = tasks.map_index(12, i => {
+      if i == 0 { expect office.send(batch).status() == 204 } else { wait(10ms * (i - 1)) }
+      office.total()
+    })
+
+    expect totals.has(400) and totals[1..].has(300)
+    expect totals[0] == 300 and totals.all(total => total == 400 or total == 300)
+    expect office.total() == 300
+  })
+}
+
+test "nothing between the server and a clerk may keep a plan or the yields" {
+  with_server(() => {
+    path = each("weeks/{next_week}/plan", "weeks/{next_week}/plan.csv", "yields")
+    expect county().get(path).header("cache-control").contains("no-store")
   })
 }
 
@@ -876,4 +902,25 @@ test "each route keeps courts apart" {
   ]
 
   access_test.run(with_server, set_up_court, exceptions, read_rows: test_db.rows)
+}
+
+// The courts have the same code, so yields that were mixed up would show. The scene is small, since
+// the outsider tries each of its words in each route.
+test "nobody outside a court can tell what came of its mailings" {
+  set_time_limit(10m)
+  two_worlds.run(with_server, worlds => {
+    (office, other) = (open_office(), open_office("bo"))
+    expect other.set_area("a", 9, 9) == 204 and other.request(next_week, 1) == 204
+    _ = worlds.secretly(owner: office.client, outsiders: [other.client], () => {
+      expect office.set_area("a", 9, 9) == 204 and office.request(next_week, 1) == 204
+      expect office.record("a", "2027-02-22", 9, 1) == 204
+      office.plan()
+    })
+
+    // The test can't make up these requests.
+    intruder = Office { court: office.court, client: other.client }
+    for path in ["mailings/a/2027-02-22", "areas/a"] { expect intruder.delete(path) == 404 }
+    expect other.delete("mailings/a/2027-02-22") == 404
+    expect other.delete("areas/a") == 204 and other.set_area("a", 9, 9) == 204
+  })
 }
