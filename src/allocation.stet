@@ -71,12 +71,12 @@ pub fn allocate(pools: [Pool], yields: [Yield], headcount: Headcount) -> List<In
   }
 
   nobody = counts_at(pools, 0)
-  proof shares.every_step_is_in_order(pools, 0)
   proof expectation.nobody_brings_none(yields, nobody, yields.size)
   if is_enough(pools, yields, nobody, headcount) { return nobody }
 
   var too_few: Step = 0, enough: Step = last_step
   while enough - too_few > 1 {
+    // The first step that suffices is after `too_few`, and no later than `enough`.
     invariant not suffices(pools, yields, counts_at(pools, too_few), headcount)
     invariant suffices(pools, yields, counts_at(pools, enough), headcount)
     decreases enough - too_few
@@ -126,6 +126,7 @@ proof fn first_step_that_suffices(pools: [Pool], yields: [Yield], headcount: Int
   claim has_none_to_spare(pools, yields, counts, headcount)
   claim not covers(yields, counts, headcount + 1)
 
+  // Both steps are in order, and only one area can gain a summons between them.
   at = shares.next_turn(step)
   shares.every_step_is_in_order(pools, step)
   shares.every_step_is_in_order(pools, step + 1)
@@ -171,6 +172,8 @@ proof fn others_go_as_far(
 
   if range_list(0, pools.size).first_where(i => other[i] > too_few[i]) is some(ahead) {
     shares.ahead_once_is_never_behind(pools, other, too_few, ahead)
+
+    // If it lacked that one, it would be behind `counts`, which is nowhere else ahead of `too_few`.
     if counts[at] > other[at] { shares.ahead_once_is_never_behind(pools, counts, other, at) }
   } else {
     fewer_never_suffice(pools, yields, headcount, other, too_few)

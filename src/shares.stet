@@ -127,12 +127,6 @@ proof fn close_rates_are_fair(a: Pool, to_a: Int, rate_a: Int, b: Pool, to_b: In
   // and they're whole numbers.
   prove (2 * to_a - 1) * residents * b.population <= 2 * rate_a * a.population * b.population
   prove (2 * to_b + 1) * residents * a.population > 2 * rate_b * b.population * a.population
-  prove rate_a * a.population * b.population <= (rate_b + 1) * a.population * b.population
-  prove if rate_a <= rate_b {
-    rate_a * a.population * b.population <= rate_b * a.population * b.population
-  }
-
-  prove 2 * a.population * b.population <= residents
 }
 
 // Of two mailings by population, one that sends more to some area sends no fewer to any.
@@ -140,15 +134,6 @@ pub proof fn ahead_once_is_never_behind(pools: [Pool], ahead: [Int], behind: [In
   require is_in_order(pools, ahead), is_in_order(pools, behind)
   require 0 <= at < pools.size, ahead[at] > behind[at]
   claim is_within(behind, ahead)
-
-  prove every i in 0..pools.size { behind[i] <= ahead[i] } by {
-    if behind[i] > ahead[i] {
-      prove is_due_before(pools, at, ahead[at], i, ahead[i] + 1)
-      prove is_due_before(pools, i, behind[i], at, behind[at] + 1)
-      prove (2 * ahead[at] - 1) * pools[i].population >= (2 * behind[at] + 1) * pools[i].population
-      prove (2 * behind[i] - 1) * pools[at].population >= (2 * ahead[i] + 1) * pools[at].population
-    }
-  }
 }
 
 // The area whose rate goes up after this step.
