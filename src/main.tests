@@ -610,6 +610,23 @@ test "a withdrawn week has no plan, even if one was saved" {
   })
 }
 
+// ## Imports
+// Other programs may write to the database, as when a court's old records are loaded.
+
+fn is_imported(statement: sql.Statement) -> Bool {
+  bypass_server(statement) catch _ { return false }
+  true
+}
+
+test "a headcount that's imported for a Tuesday doesn't stop another court's nightly pass" {
+  with_server(() => {
+    (_, other) = (county(), county("bo"))
+    _ = is_imported("insert into request values (1, '2027-03-16', 150)")
+    pass_the_night()
+    expect other.is_saved()
+  })
+}
+
 // ## A plain model
 // It uses none of the server's code, and has so few values that areas often tie or run out.
 
