@@ -13,6 +13,7 @@ import server/scenarios {
 }
 import server/test_db
 import server/two_worlds
+import ./shares
 
 with scenarios
 
@@ -624,6 +625,93 @@ test "a headcount that's imported for a Tuesday doesn't stop another court's nig
     _ = is_imported("insert into request values (1, '2027-03-16', 150)")
     pass_the_night()
     expect other.is_saved()
+  })
+}
+
+// The first court is given each value by its route, and the second by an import.
+fn offer_number(office: Office, n: Int) {
+  expect is_imported("update area set population = {n} where court_id = 2")
+    == (office.set_area("north", n, 1) == 204)
+  expect is_imported("update area set eligible_addresses = {n} where court_id = 2")
+    == (office.set_area("north", 1, n) == 204)
+  expect is_imported("update request set headcount = {n} where court_id = 2")
+    == (office.request(next_week, n) == 204)
+  expect is_imported("update mailing set mailed = {n}, qualified = 0 where court_id = 2")
+    == (office.record("north", "2027-02-15", n, 0) == 204)
+}
+
+fn offer_word(office: Office, word: Str) {
+  expect is_imported("insert into area values (2, {word}, 'x', 1, 1) on conflict do nothing")
+    == (office.set_area(word.percent_encode(), 1, 1) == 204)
+  expect is_imported("update membership set duty = {word} where court_id = 2")
+    == (set_duty(office.court, 1, word).status() == 204)
+  account = json.object().text("name", "cy").text("role", word).finish()
+  expect is_imported("update account set role = {word} where name = 'bo'")
+    == (admin().post("/accounts", account).status() == 201)
+}
+
+// A mailing's day has to be past, and a headcount's upcoming, or the routes refuse it for that.
+fn offer_days(office: Office, past: Str, upcoming: Str) {
+  expect is_imported("""
+    insert into mailing values (2, 'north', {past}::text::date, 9, 1, 2, 3, 0) on conflict do nothing
+    """)
+    == (office.record("north", past, 9, 0) == 204)
+  expect is_imported(
+    "insert into request values (2, {upcoming}::text::date, 1) on conflict do nothing"
+  ) == (office.request(upcoming, 1) == 204)
+}
+
+// Whatever the database has taken, the second court can read it all, and the night passes.
+fn with_importer(imports: fn(Office)) {
+  with_server(() => {
+    (office, importer) = (county(), county("bo"))
+    imports(office)
+    for path in ["areas", "mailings", "members", "weeks", "yields", "weeks/{next_week}/plan.csv"] {
+      expect importer.get(path).status() == 200
+    }
+
+    pass_the_night()
+    expect office.is_saved() and importer.is_saved()
+  })
+}
+
+test "at each limit, the database takes just the values that the routes take" {
+  with_importer(office => {
+    for n in [-1, 0, 1, 6, shares.max_people, shares.max_people + 1] { offer_number(office, n) }
+    for word in ["", "-a", "_a-Z9", "St. Mary", "é", "a\n", "a".repeat(40), "a".repeat(41)] {
+      offer_word(office, word)
+    }
+
+    for duty in access.Duty.all { offer_word(office, duty.name) }
+    for role in Role.all { offer_word(office, role.name) }
+    offer_days(office, "0001-01-01", "2032-02-23")
+    offer_days(office, "0001-12-25 BC", "10000-01-03")
+    offer_days(office, "-infinity", "infinity")
+  })
+}
+
+type Days = Int where 0 <= it <= 1_000
+
+test "the database takes just the values that the routes take" (n: Int, word: Text, days: Days) {
+  set_time_limit(5m)
+  monday = time.Date.parse(next_week) else panic("a date")
+  past = monday.plus_days(-7 - days) else panic("a date")
+  upcoming = monday.plus_days(days) else panic("a date")
+  with_importer(office => {
+    offer_number(office, n)
+    offer_word(office, word)
+    offer_days(office, "{past}", "{upcoming}")
+  })
+}
+
+test "an import may give a court as many areas as a clerk may, and no more" {
+  with_importer(_ => {
+    expect is_imported(
+      "insert into area select 2, n, 'x', 1, 1 from generate_series(3, {shares.max_areas}::int) n"
+    )
+    expect not is_imported("insert into area values (2, 'extra', 'x', 1, 1)")
+    expect is_imported("insert into area values (1, 'extra', 'x', 1, 1)")
+    expect not is_imported("update area set court_id = 2 where code = 'extra'")
   })
 }
 
