@@ -28,6 +28,8 @@
 5. Once new returns are recorded, nobody is given a plan from the older history. The same goes for a
    changed area or headcount, and for a change that's made straight in the database.
 6. Nobody sees or changes the data of a court that they don't work for.
+7. Another program can't store a row that the server can't read. The database holds it to the
+   routes' limits on codes, weeks, counts, duties, roles and the number of areas.
 
 ## Other rules
 - All of an area's mailings count equally toward its yield, however old they are.

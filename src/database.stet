@@ -158,5 +158,57 @@ pub Migrations is db.Schema {
       "court",
       "new.history_version >= old.history_version and new.areas_version >= old.areas_version",
     ).ignorable(),
+
+    // The server reads these columns as narrower types, and one row that doesn't fit fails the
+    // whole read. So other programs are held to the routes' limits.
+    db.step(
+      "limit_account",
+      "alter table account add constraint role_is_known check (role in ('member', 'staff'))",
+    ).ignorable(),
+    db.step(
+      "limit_membership",
+      """
+        alter table membership add constraint duty_is_known
+          check (duty in ('clerk', 'scheduler', 'administrator'))
+        """,
+    ).ignorable(),
+    db.step(
+      "limit_area",
+      """
+        alter table area
+          add constraint code_is_plain check (code ~ '^[A-Za-z0-9_][A-Za-z0-9_-]*$'),
+          add constraint code_fits check (length(code) <= 40),
+          add constraint population_fits check (population <= 100000000),
+          add constraint addresses_fit check (eligible_addresses <= 100000000)
+        """,
+    ).ignorable(),
+    db_rules.always(
+      "areas_fit",
+      "court",
+      "(select count(*) from area where court_id = court.id) <= 1000",
+    ).ignorable(),
+    db.step(
+      "limit_request",
+      """
+        alter table request
+          add constraint headcount_fits check (headcount <= 100000000),
+          add constraint week_is_a_monday
+            check (week between '0001-01-01' and '9999-12-31' and extract(isodow from week) = 1)
+        """,
+    ).ignorable(),
+    db.step(
+      "limit_mailing",
+      """
+        alter table mailing
+          add constraint mailed_fits check (mailed <= 100000000) not valid,
+          add constraint week_is_a_monday
+            check (week between '0001-01-01' and '9999-12-31' and extract(isodow from week) = 1)
+            not valid
+        """,
+    ).ignorable(),
+    db.step(
+      "validate_mailing",
+      "alter table mailing validate constraint mailed_fits, validate constraint week_is_a_monday",
+    ).ignorable(),
   ]
 }
