@@ -715,6 +715,41 @@ test "an import may give a court as many areas as a clerk may, and no more" {
   })
 }
 
+// Empties a table and fills it again, in one transaction, and reads in between. The database may
+// refuse the transaction.
+fn during_reload(empty: sql.Statement, fill: sql.Statement, read: concurrent fn()) {
+  _ = tasks.all(
+    () => reload(empty, fill),
+    () => {
+      wait(500ms)
+      read()
+    },
+  )
+}
+
+fn reload(empty: sql.Statement, fill: sql.Statement) {
+  with db.Pool = db.new_pool(), db.Db = test_db.of_scene() {
+    db.transaction(tx => {
+      _ = tx.execute_and_count(empty)
+
+      // A transaction can't sleep, but each round trip takes time.
+      until = Clock.now() + 1s
+      while Clock.now() < until { _ = tx.execute_and_count("select 1") }
+      _ = tx.execute_and_count(fill)
+    }) catch _ {}
+  }
+}
+
+test "a week isn't called short while its history is truncated and loaded again" {
+  with_server(() => {
+    office = county()
+    bypass_server("create table backup as table mailing")
+    during_reload("truncate mailing", "insert into mailing table backup", () => {
+      expect office.plan().text_at("plan.status") == "covered"
+    })
+  })
+}
+
 // ## A plain model
 // It uses none of the server's code, and has so few values that areas often tie or run out.
 
