@@ -750,6 +750,41 @@ test "a week isn't called short while its history is truncated and loaded again"
   })
 }
 
+// Each way to empty each table that a plan is made from, and the statement that puts its rows back.
+fn reloads() -> List<(sql.Statement, sql.Statement)> {
+  mailings: sql.Statement = "insert into mailing table old_mailing"
+  areas: sql.Statement =
+    "with added as (insert into area table old_area) insert into mailing table old_mailing"
+  requests: sql.Statement = "insert into request table old_request"
+  [
+    ("delete from mailing", mailings),
+    ("truncate mailing", mailings),
+    ("with gone as (delete from mailing) delete from area", areas),
+    ("truncate area cascade", areas),
+    ("delete from request", requests),
+    ("truncate request cascade", requests),
+  ]
+}
+
+test "a transaction that leaves the rows as they were changes no plan, even while it runs" {
+  with_server(() => {
+    office = county()
+    if each(true, false) { pass_the_night() }  // which keeps the yields, and saves a plan
+    bypass_server("create table old_mailing as table mailing")
+    bypass_server("create table old_area as table area")
+    bypass_server("create table old_request as table request")
+
+    sheet: List<Text> = [
+      "2027-03-08|north|North ann|300|covered|",
+      "2027-03-08|south|South ann|100|covered|",
+    ]
+    ways = reloads()
+    (empty, fill) = ways[each(0..ways.size)]
+    during_reload(empty, fill, () => { expect office.sheet() == sheet })
+    expect office.sheet() == sheet
+  })
+}
+
 // ## A plain model
 // It uses none of the server's code, and has so few values that areas often tie or run out.
 
