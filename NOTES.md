@@ -43,6 +43,7 @@
 - A plan isn't a record of what was mailed. Even a past week's follows today's history and areas.
 - A saved plan that's out of date is worked out again when it's asked for, with no wait for the night.
 - The nightly pass logs each short week. If the server was down at its hour, it runs at the next start.
+- Another program has to empty the mailings, areas or headcounts by `delete`. `truncate` is refused.
 - An area with recorded mailings can't be removed. To stop mailing it, set its addresses to zero.
 - An area's code has up to 40 ASCII letters, digits, `-` and `_`, and doesn't begin with `-`. Its
   case matters.

@@ -210,5 +210,29 @@ pub Migrations is db.Schema {
       "validate_mailing",
       "alter table mailing validate constraint mailed_fits, validate constraint week_is_a_monday",
     ).ignorable(),
+
+    // A truncated table looks empty even to a transaction that began earlier, and even if the same
+    // commit filled it again. A plan would then be made from rows that never were.
+    db.step(
+      "create_refuse_truncate",
+      """
+        create function refuse_truncate() returns trigger language plpgsql as $$
+        begin
+          raise exception 'Use delete to empty %, since plans may be reading it.', tg_table_name;
+        end $$
+        """,
+    ).ignorable(),
+    db.step(
+      "never_truncate_mailing",
+      "create trigger never_truncated before truncate on mailing execute function refuse_truncate()",
+    ).ignorable(),
+    db.step(
+      "never_truncate_area",
+      "create trigger never_truncated before truncate on area execute function refuse_truncate()",
+    ).ignorable(),
+    db.step(
+      "never_truncate_request",
+      "create trigger never_truncated before truncate on request execute function refuse_truncate()",
+    ).ignorable(),
   ]
 }

@@ -535,7 +535,7 @@ fn outside_writes() -> List<(sql.Statement, Int)> {
     ("insert into mailing values (1, 'north', '2027-02-22', 100, 0, 0, 0, 75)", 334),
     ("update mailing set qualified = 25 where court_id = 1", 750),
     ("delete from mailing where court_id = 1 and area = 'south'", 1_000),
-    ("truncate mailing", 0),
+    ("delete from mailing", 0),
     ("insert into area values (1, 'newer', 'Newer', 10000, 500)", 600),
     ("update area set eligible_addresses = 30 where code = 'new'", 430),
     ("delete from area where code = 'new'", 400),
@@ -715,19 +715,21 @@ test "an import may give a court as many areas as a clerk may, and no more" {
   })
 }
 
-// Empties a table and fills it again, in one transaction, and reads in between. The database may
-// refuse the transaction.
-fn during_reload(empty: sql.Statement, fill: sql.Statement, read: concurrent fn()) {
-  _ = tasks.all(
+// Empties a table and fills it again, in one transaction, and reads in between. Returns whether the
+// database allowed it.
+fn during_reload(empty: sql.Statement, fill: sql.Statement, read: concurrent fn()) -> Bool {
+  (is_reloaded, _) = tasks.all(
     () => reload(empty, fill),
     () => {
       wait(500ms)
       read()
     },
   )
+
+  is_reloaded
 }
 
-fn reload(empty: sql.Statement, fill: sql.Statement) {
+fn reload(empty: sql.Statement, fill: sql.Statement) -> Bool {
   with db.Pool = db.new_pool(), db.Db = test_db.of_scene() {
     db.transaction(tx => {
       _ = tx.execute_and_count(empty)
@@ -736,33 +738,38 @@ fn reload(empty: sql.Statement, fill: sql.Statement) {
       until = Clock.now() + 1s
       while Clock.now() < until { _ = tx.execute_and_count("select 1") }
       _ = tx.execute_and_count(fill)
-    }) catch _ {}
+    }) catch _ {
+      return false
+    }
   }
+
+  true
 }
 
 test "a week isn't called short while its history is truncated and loaded again" {
   with_server(() => {
     office = county()
     bypass_server("create table backup as table mailing")
-    during_reload("truncate mailing", "insert into mailing table backup", () => {
+    _ = during_reload("truncate mailing", "insert into mailing table backup", () => {
       expect office.plan().text_at("plan.status") == "covered"
     })
   })
 }
 
-// Each way to empty each table that a plan is made from, and the statement that puts its rows back.
-fn reloads() -> List<(sql.Statement, sql.Statement)> {
+// Each way to empty each table that a plan is made from, the statement that puts its rows back,
+// and whether it's allowed.
+fn reloads() -> List<(sql.Statement, sql.Statement, Bool)> {
   mailings: sql.Statement = "insert into mailing table old_mailing"
   areas: sql.Statement =
     "with added as (insert into area table old_area) insert into mailing table old_mailing"
   requests: sql.Statement = "insert into request table old_request"
   [
-    ("delete from mailing", mailings),
-    ("truncate mailing", mailings),
-    ("with gone as (delete from mailing) delete from area", areas),
-    ("truncate area cascade", areas),
-    ("delete from request", requests),
-    ("truncate request cascade", requests),
+    ("delete from mailing", mailings, true),
+    ("truncate mailing", mailings, false),
+    ("with gone as (delete from mailing) delete from area", areas, true),
+    ("truncate area cascade", areas, false),
+    ("delete from request", requests, true),
+    ("truncate request cascade", requests, false),
   ]
 }
 
@@ -779,8 +786,8 @@ test "a transaction that leaves the rows as they were changes no plan, even whil
       "2027-03-08|south|South ann|100|covered|",
     ]
     ways = reloads()
-    (empty, fill) = ways[each(0..ways.size)]
-    during_reload(empty, fill, () => { expect office.sheet() == sheet })
+    (empty, fill, is_allowed) = ways[each(0..ways.size)]
+    expect during_reload(empty, fill, () => { expect office.sheet() == sheet }) == is_allowed
     expect office.sheet() == sheet
   })
 }
