@@ -41,12 +41,20 @@ fn basis_of(edit tx: Tx, court: Court, week: Week) -> Basis? {
     }
   }
 
+  claim if succeeds {
+    any Tx.one<Headcount> returned found {
+      if result is some(basis) { found == some(basis.headcount) } else { found is none }
+    }
+  }
+
   headcount =
     try tx.one<Headcount>("select headcount from {access.requests(court)} where week = {week}")
   Basis { versions: access.versions(edit tx, court), headcount }
 }
 
 fn work_out(edit tx: Tx, court: Court, week: Week, headcount: Headcount) -> Forecast {
+  claim if succeeds { result.week == week and result.plan.headcount == headcount }
+
   history = Map.of(yields.of_court(edit tx, court), returns => {
     (copy returns.area, Yield { qualified: returns.qualified, mailed: returns.mailed })
   })
@@ -87,9 +95,16 @@ pub fn afresh(edit tx: Tx, court: Court, week: Week) -> Stamped? {
 data Saved is Row { week: Week, basis: Basis, forecast: json.AsText<Forecast> }
 
 pub fn save(edit tx: Tx, court: Court, stamped: Stamped) {
-  // It keeps that stamp, however the court's basis has moved on since.
+  // It keeps that stamp and its week, however the court's basis has moved on since.
   claim before Tx.insert<access.SavedPlans, sql.OneOwner, Saved>(_, _, row) {
-    row.basis == stamped.basis and identical(row.forecast.value, stamped.forecast)
+    row.basis == stamped.basis
+      and row.week == stamped.forecast.week
+      and identical(row.forecast.value, stamped.forecast)
+  }
+
+  // That's how it's saved, unless the week has no headcount.
+  claim if succeeds {
+    Tx.insert<access.SavedPlans, sql.OneOwner, Saved> called or basis_of returned none
   }
 
   week = stamped.forecast.week
@@ -133,6 +148,12 @@ fn current(edit tx: Tx, court: Court, week: Week) -> Forecast {
 }
 
 fn show(member: Member, edit tx: Tx, week: Week) -> Forecast {
+  claim if succeeds {
+    any current(_, whose, when) returned forecast {
+      identical(whose, member.court) and when == week and identical(forecast, result)
+    }
+  }
+
   current(edit tx, member.court, week)
 }
 

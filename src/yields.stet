@@ -44,12 +44,11 @@ History is cached.Question<Court> {
 
 // Leaves out any area that has never been mailed.
 pub fn of_court(edit tx: Tx, court: Court) -> List<Returns> {
-  // The cache is asked for the version of this court's history that the transaction sees.
-  claim if succeeds {
-    any cached.get<History, Court>(_, owner, question) returned _ {
-      identical(owner, court) and any access.versions(_, whose) returned versions {
-        identical(whose, court) and question.version == versions.history_version
-      }
+  // The cache is asked, and only for the version of this court's history that the transaction sees.
+  claim if succeeds { cached.get<History, Court> returned _ }
+  claim before cached.get<History, Court>(_, owner, question) {
+    identical(owner, court) and any access.versions(_, whose) returned versions {
+      identical(whose, court) and question.version == versions.history_version
     }
   }
 
