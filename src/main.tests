@@ -590,6 +590,18 @@ test "a version can't be put back, which would revive an older plan" {
   })
 }
 
+test "after a load with the triggers off, raising the versions by hand ends the older plans" {
+  with_server(() => {
+    office = county()
+    pass_the_night()
+    bypass_triggers("update mailing set qualified = 25")
+    bypass_server(
+      "update court set history_version = history_version + 1, areas_version = areas_version + 1"
+    )
+    expect office.total() == 600
+  })
+}
+
 test "yields that were kept before a backup was restored aren't taken for the new history's" {
   with_server(() => {
     office = county()
@@ -998,6 +1010,17 @@ test "whatever fails, a plan follows the history that was saved" {
     is_recorded = office.get("mailings").int_at("items.size") == 3
     expect is_recorded or reply.end is not :status(204)
     expect office.total() == if is_recorded { 267 } else { 400 }
+  })
+}
+
+test "whatever fails during the pass, the week's plan is saved soon after" {
+  set_time_limit(5m)
+  with_server(() => {
+    office = county()
+    skip(16h + 59m + 58s)
+    simulate(() => wait(12s))
+    expect becomes_true(15m, () => not test_db.rows("select 1 from saved_plan").is_empty())
+    expect office.is_saved() and office.total() == 400
   })
 }
 
