@@ -4,12 +4,24 @@
 - **Should other areas make up for one that has run out of addresses?** They do, in proportion to
   their populations, because the spec puts the headcount first. So a week is short only when no
   mailing could cover it, and then every area is a limiting one, each with its reason. The price is
-  that an area which has run out has less than its share of a covered week.
+  that an area which has run out has less than its share of a covered week. The alternative is to
+  call a week short as soon as any area can't take its share, and to name only those areas.
 - **What is the yield of an area with no history?** Zero. It's still sent its share, so that it
   gains a history, but no juror is counted on from it. A court with little history mails too much.
+  One with none is short and mails nothing, so its first mailing has to be sized by hand. The
+  alternative is to assume a yield, such as the court's average.
 - **What about summonses that never come back?** The spec has four kinds of return, and no kind for
   silence. A yield is qualified returns over summonses *mailed*, so silence lowers it. So does a
-  mailing that's recorded before its returns are in, until it's recorded again.
+  mailing that's recorded before its returns are in, until it's recorded again: after 100 that
+  brought 50 jurors, recording 100 more with none back yet doubles the next plan. The alternative is
+  to leave out a mailing until its returns are in.
+- **Does the print shop open the sheet in a spreadsheet, or read it with a program?** Codes are
+  written as they are, which suits a program. A spreadsheet shows `02134` as 2134, and may take `1E5`
+  for a number and `3-4` for a date. The alternative is a `'` before such codes, which a program
+  would have to take off.
+- **How far are staff trusted?** Wholly. They can give themselves a duty at any court, or take any
+  account's token. Accounts can't be listed or removed, and a token that staff have issued, even for
+  account 1, outlasts a change of `ADMIN_TOKEN`. It ends only when that account is given another.
 - **Who gets a summons that two areas tie for?** The one whose code sorts first, whatever their
   yields. So a total is the smallest that keeps to that rule, and breaking the tie another way could
   save a few summonses: fewer than there are areas in the tie.
