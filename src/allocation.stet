@@ -6,11 +6,11 @@ import ./shares {
 
 pub type Headcount = Int where 0 <= it <= max_people
 
-// Whether every area that yields any jurors is sent a summons for each of its addresses.
+// Whether every area that yields any jurors is sent a summons for each address that it has left.
 pub spec fn is_exhausted(pools: [Pool], yields: [Yield], counts: [Int]) -> Bool {
   yields.size == pools.size
     and counts.size == pools.size
-    and every i in 0..pools.size { yields[i].qualified == 0 or counts[i] == pools[i].addresses }
+    and every i in 0..pools.size { yields[i].qualified == 0 or counts[i] == pools[i].room() }
 }
 
 // Whether mailing more is either needless or useless.
@@ -46,7 +46,7 @@ fn is_enough(pools: [Pool], yields: [Yield], counts: [Int], headcount: Headcount
 
   if expected_jurors(yields, counts).is_at_least(headcount) { return true }
   for i, pool in pools {
-    if yields[i].qualified > 0 and counts[i] != pool.addresses { return false }
+    if yields[i].qualified > 0 and counts[i] != pool.room() { return false }
   }
 
   true
@@ -58,7 +58,7 @@ pub fn allocate(pools: [Pool], yields: [Yield], headcount: Headcount) -> List<In
   require pools.size <= max_areas, yields.size == pools.size
   claim terminates
   claim result.size == pools.size
-  claim every i, pool in pools { 0 <= result[i] <= pool.addresses }
+  claim every i, pool in pools { 0 <= result[i] <= pool.room() }
   claim covers(yields, result, headcount) or is_exhausted(pools, yields, result)
   claim is_proportional(pools, result) and is_in_order(pools, result)
 
@@ -101,7 +101,7 @@ pub proof fn covers_whenever_possible(
   other: [Int],
 ) {
   require pools.size <= max_areas, yields.size == pools.size, other.size == pools.size
-  require every i, pool in pools { other[i] <= pool.addresses }
+  require every i, pool in pools { other[i] <= pool.room() }
   require covers(yields, other, headcount)
   claim covers(yields, allocate(pools, yields, headcount), headcount)
 

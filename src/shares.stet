@@ -5,7 +5,7 @@
 //
 // The mailings form one sequence of *steps*, from nobody at step 0 to every address at `last_step`.
 // Each step raises one area's rate by one unit, with the areas taking turns, so it adds at most one
-// summons.
+// summons. What's already ordered counts toward an area's share, and a step has only the rest.
 
 pub const max_areas = 1_000
 pub const max_people = 100_000_000
@@ -13,7 +13,11 @@ pub const max_people = 100_000_000
 pub type Population = Int where 1 <= it <= max_people
 pub type Addresses = Int where 0 <= it <= max_people
 
-pub data Pool { population: Population, addresses: Addresses }
+// More may have been ordered than it has addresses, if those were lowered afterward.
+pub data Pool { population: Population, addresses: Addresses, ordered: Addresses = 0 }
+
+// How many more summonses the area can be sent.
+pub fn Pool.room(self) -> Addresses { max(@addresses - @ordered, 0) }
 
 // A rate counts summonses per this many residents. That's fine enough that two areas reach their
 // next summons at the same rate only if they tie exactly.
@@ -28,46 +32,51 @@ fn rate_at(step: Step, turn: Turn) -> i128 { (step + (max_areas - 1 - turn)) / m
 fn share(pool: Pool, rate: i128) -> Int {
   require 0 <= rate <= residents * max_people
 
-  Int(min((rate * pool.population + residents / 2) / residents, pool.addresses))
+  whole = Int(min((rate * pool.population + residents / 2) / residents, pool.addresses))
+  max(whole - pool.ordered, 0)
 }
 
 pub fn counts_at(pools: [Pool], step: Step) -> List<Int> {
   require pools.size <= max_areas
   claim result.size == pools.size
-  claim every i, pool in pools { 0 <= result[i] <= pool.addresses }
+  claim every i, pool in pools { 0 <= result[i] <= pool.room() }
   claim every i, pool in pools { result[i] == share(pool, rate_at(step, i)) }
   claim if step == 0 {
     every count in result { count == 0 }
   }
 
   claim if step == last_step {
-    every i, pool in pools { result[i] == pool.addresses }
+    every i, pool in pools { result[i] == pool.room() }
   }
 
   List.filled_by(pools.size, i => share(pools[i], rate_at(step, i)))
 }
 
 // Whether area `a` is summoned at no higher a rate than `b`, once each is allowed half a summons
-// for rounding.
+// for rounding. Each is sent this many on top of what's ordered.
 pub spec fn is_fair(a: Pool, to_a: Int, b: Pool, to_b: Int) -> Bool {
-  (2 * to_a - 1) * b.population <= (2 * to_b + 1) * a.population
+  (2 * (a.ordered + to_a) - 1) * b.population <= (2 * (b.ordered + to_b) + 1) * a.population
 }
 
-// Whether that's so of every two areas, unless the second has run out of addresses.
+// Whether that's so of every two areas, unless the first is sent no more, or the second has run out
+// of addresses.
 pub spec fn is_proportional(pools: [Pool], counts: [Int]) -> Bool {
   counts.size == pools.size and every a in 0..pools.size {
     every b in 0..pools.size {
-      counts[b] >= pools[b].addresses or is_fair(pools[a], counts[a], pools[b], counts[b])
+      counts[a] == 0
+        or counts[b] >= pools[b].room()
+        or is_fair(pools[a], counts[a], pools[b], counts[b])
     }
   }
 }
 
-// Whether area `a`'s summons number `nth_a` is due before area `b`'s number `nth_b`. An area's nth
-// is due when its share reaches n - 1/2, and of two that tie, the earlier area's comes first.
+// Whether area `a`'s summons number `nth_a` is due before area `b`'s number `nth_b`, each counted
+// on from what's ordered. An area's nth of the week is due when its share reaches n - 1/2, and of
+// two that tie, the earlier area's comes first.
 pub spec fn is_due_before(pools: [Pool], a: Int, nth_a: Int, b: Int, nth_b: Int) -> Bool {
   if not (0 <= a < pools.size and 0 <= b < pools.size) { return false }
-  due_a = (2 * nth_a - 1) * pools[b].population
-  due_b = (2 * nth_b - 1) * pools[a].population
+  due_a = (2 * (pools[a].ordered + nth_a) - 1) * pools[b].population
+  due_b = (2 * (pools[b].ordered + nth_b) - 1) * pools[a].population
   due_a < due_b or (due_a == due_b and a < b)
 }
 
@@ -75,10 +84,12 @@ pub spec fn is_due_before(pools: [Pool], a: Int, nth_a: Int, b: Int, nth_b: Int)
 // was due before any that's left to send.
 pub spec fn is_in_order(pools: [Pool], counts: [Int]) -> Bool {
   counts.size == pools.size
-    and (every i, pool in pools { 0 <= counts[i] <= pool.addresses })
+    and (every i, pool in pools { 0 <= counts[i] <= pool.room() })
     and every a in 0..pools.size {
       every b in 0..pools.size {
-        counts[b] == pools[b].addresses or is_due_before(pools, a, counts[a], b, counts[b] + 1)
+        counts[a] == 0
+          or counts[b] == pools[b].room()
+          or is_due_before(pools, a, counts[a], b, counts[b] + 1)
       }
     }
 }
@@ -96,10 +107,12 @@ pub proof fn every_step_is_in_order(pools: [Pool], step: Step) {
   counts = counts_at(pools, step)
   prove every a in 0..pools.size {
     every b in 0..pools.size {
-      counts[b] == pools[b].addresses or is_due_before(pools, a, counts[a], b, counts[b] + 1)
+      counts[a] == 0
+        or counts[b] == pools[b].room()
+        or is_due_before(pools, a, counts[a], b, counts[b] + 1)
     }
   } by {
-    if counts[b] < pools[b].addresses {
+    if counts[a] > 0 and counts[b] < pools[b].room() {
       close_rates_are_fair(
         pools[a],
         counts[a],
@@ -114,19 +127,21 @@ pub proof fn every_step_is_in_order(pools: [Pool], step: Step) {
 
 proof fn close_rates_are_fair(a: Pool, to_a: Int, rate_a: Int, b: Pool, to_b: Int, rate_b: Int) {
   require rate_a <= rate_b + 1
-  require (2 * to_a - 1) * residents <= 2 * rate_a * a.population
-  require (2 * to_b + 1) * residents > 2 * rate_b * b.population
+  require (2 * (a.ordered + to_a) - 1) * residents <= 2 * rate_a * a.population
+  require (2 * (b.ordered + to_b) + 1) * residents > 2 * rate_b * b.population
   claim is_fair(a, to_a, b, to_b)
 
   // They can only tie if a's rate is the higher, which makes it the earlier area.
   claim if rate_a <= rate_b {
-    (2 * to_a - 1) * b.population < (2 * to_b + 1) * a.population
+    (2 * (a.ordered + to_a) - 1) * b.population < (2 * (b.ordered + to_b) + 1) * a.population
   }
 
   // Cross-multiplied, the two sides differ by less than one unit of rate can add. That's under 1,
   // and they're whole numbers.
-  prove (2 * to_a - 1) * residents * b.population <= 2 * rate_a * a.population * b.population
-  prove (2 * to_b + 1) * residents * a.population > 2 * rate_b * b.population * a.population
+  prove (2 * (a.ordered + to_a) - 1) * residents * b.population
+    <= 2 * rate_a * a.population * b.population
+  prove (2 * (b.ordered + to_b) + 1) * residents * a.population
+    > 2 * rate_b * b.population * a.population
 }
 
 // Of two mailings by population, one that sends more to some area sends no fewer to any.
