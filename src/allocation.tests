@@ -1,8 +1,10 @@
+import ./expectation { Yield }
+
 // Each area is (population, addresses, qualified, mailed).
 fn counts_for(areas: [(Int, Int, Int, Int)], headcount: Headcount) -> List<Int> {
   allocate(
     areas.map(((population, addresses, _, _)) => Pool { population, addresses }),
-    areas.map(((_, _, qualified, mailed)) => Yield { qualified, mailed }),
+    areas.map(((_, _, qualified, mailed)) => Outlook { yield: Yield { qualified, mailed } }),
     headcount,
   )
 }
@@ -49,6 +51,13 @@ test "nothing is mailed if nobody is wanted or nobody would come" {
   expect counts_for([(100, 20, 1, 2)], 0) == [0]
   expect counts_for([(100, 20, 0, 2), (100, 0, 1, 2)], 7) == [0, 0]
   expect counts_for([], 7).is_empty()
+}
+
+test "only what the orders leave wanting is mailed" {
+  pools = [Pool { population: 100, addresses: 60, ordered: 40 }]
+  outlooks = [Outlook { yield: Yield { qualified: 1, mailed: 2 }, qualified: 5, awaited: 20 }]
+  expect [3, 15, 16, 25, 26].map(wanted => allocate(pools, outlooks, wanted)[0])
+    == [0, 0, 2, 20, 20]
 }
 
 test "the largest numbers fit" {

@@ -1,5 +1,6 @@
-// The number of qualified jurors that a mailing is expected to bring, as an exact fraction. Each
-// area's yield has its own denominator, so a few areas are enough to outgrow any fixed width.
+// The number of qualified jurors that a week's orders and a further mailing are expected to bring,
+// as an exact fraction. Each area's yield has its own denominator, so a few areas are enough to
+// outgrow any fixed width.
 import big { Integer, Nat }
 import json { Json }
 
@@ -7,40 +8,55 @@ import json { Json }
 pub data Yield { qualified: Int, mailed: Int } where 0 <= qualified <= mailed and mailed >= 1
 pub Yield is Json
 
-// The sum of `counts[i] * yields[i]` over the first `n` areas is `numerator / denominator`, by the
-// school rule that a/b + c/d = (ad + cb) / bd.
-pub spec fn numerator(yields: [Yield], counts: [Int], n: Int) -> Int {
-  if n <= 0 or n > yields.size or n > counts.size { return 0 }
-  numerator(yields, counts, n - 1) * yields[n - 1].mailed
-    + counts[n - 1] * yields[n - 1].qualified * denominator(yields, n - 1)
+// An area's orders have brought `qualified` jurors, and `awaited` of their summonses are still out.
+pub data Outlook { yield: Yield, qualified: Size = 0, awaited: Size = 0 }
+
+// With `count` more summonses, an area brings `qualified + (awaited + count) * yield` jurors, which
+// is this many over its yield's `mailed`.
+pub spec fn Outlook.parts(self, count: Int) -> Int {
+  @qualified * @yield.mailed + (@awaited + count) * @yield.qualified
 }
 
-pub spec fn denominator(yields: [Yield], n: Int) -> Int {
+// The sum of that over the first `n` areas is `numerator / denominator`, by the school rule that
+// a/b + c/d = (ad + cb) / bd.
+pub spec fn numerator(outlooks: [Outlook], counts: [Int], n: Int) -> Int {
+  if n <= 0 or n > outlooks.size or n > counts.size { return 0 }
+  numerator(outlooks, counts, n - 1) * outlooks[n - 1].yield.mailed
+    + outlooks[n - 1].parts(counts[n - 1]) * denominator(outlooks, n - 1)
+}
+
+pub spec fn denominator(outlooks: [Outlook], n: Int) -> Int {
   claim result >= 1
 
-  if n <= 0 or n > yields.size { 1 } else { denominator(yields, n - 1) * yields[n - 1].mailed }
+  if n <= 0 or n > outlooks.size {
+    1
+  } else {
+    denominator(outlooks, n - 1) * outlooks[n - 1].yield.mailed
+  }
 }
 
-// Whether sending `counts[i]` summonses to each area is expected to bring `jurors` or more.
-pub spec fn covers(yields: [Yield], counts: [Int], jurors: Int) -> Bool {
-  numerator(yields, counts, yields.size) >= jurors * denominator(yields, yields.size)
+// Whether sending `counts[i]` more summonses to each area is expected to make `jurors` or more.
+pub spec fn covers(outlooks: [Outlook], counts: [Int], jurors: Int) -> Bool {
+  numerator(outlooks, counts, outlooks.size) >= jurors * denominator(outlooks, outlooks.size)
 }
 
 pub data Fraction { numerator: Integer, denominator: Integer }
 
-pub fn expected_jurors(yields: [Yield], counts: [Int]) -> Fraction {
-  require counts.size == yields.size
-  claim result.numerator.value() == numerator(yields, counts, yields.size)
-  claim result.denominator.value() == denominator(yields, yields.size)
+pub fn expected_jurors(outlooks: [Outlook], counts: [Int]) -> Fraction {
+  require counts.size == outlooks.size
+  claim result.numerator.value() == numerator(outlooks, counts, outlooks.size)
+  claim result.denominator.value() == denominator(outlooks, outlooks.size)
 
   var top = Integer.from_int(0), bottom = Integer.from_int(1)
-  for i, area in yields {
+  for i, area in outlooks {
     // The fraction is the sum for the areas so far.
-    invariant top.value() == numerator(yields, counts, i)
-    invariant bottom.value() == denominator(yields, i)
+    invariant top.value() == numerator(outlooks, counts, i)
+    invariant bottom.value() == denominator(outlooks, i)
 
-    top = top.mul_int(area.mailed).add(bottom.mul_int(counts[i]).mul_int(area.qualified))
-    bottom = bottom.mul_int(area.mailed)
+    parts = i128(area.qualified) * area.yield.mailed
+      + (i128(area.awaited) + counts[i]) * area.yield.qualified
+    top = top.mul_int(area.yield.mailed).add(bottom.mul(Integer.from_i128(parts)))
+    bottom = bottom.mul_int(area.yield.mailed)
   }
 
   Fraction { numerator: top, denominator: bottom }
@@ -95,37 +111,43 @@ pub fn Fraction.rounded_down(self) -> Int {
 }
 
 // More summonses never bring fewer jurors.
-pub proof fn more_brings_more(yields: [Yield], fewer: [Int], more: [Int], n: Int) {
-  require 0 <= n <= yields.size, fewer.size == yields.size, more.size == yields.size
-  require every i in 0..n { fewer[i] <= more[i] or yields[i].qualified == 0 }
-  claim numerator(yields, fewer, n) <= numerator(yields, more, n)
+pub proof fn more_brings_more(outlooks: [Outlook], fewer: [Int], more: [Int], n: Int) {
+  require 0 <= n <= outlooks.size, fewer.size == outlooks.size, more.size == outlooks.size
+  require every i in 0..n { fewer[i] <= more[i] or outlooks[i].yield.qualified == 0 }
+  claim numerator(outlooks, fewer, n) <= numerator(outlooks, more, n)
 
-  if n > 0 { more_brings_more(yields, fewer, more, n - 1) }
+  if n > 0 { more_brings_more(outlooks, fewer, more, n - 1) }
 }
 
 // One more summons, to the area `at`, brings at most one more juror.
 pub proof fn one_more_brings_at_most_one(
-  yields: [Yield],
+  outlooks: [Outlook],
   fewer: [Int],
   more: [Int],
   at: Int,
   n: Int,
 ) {
-  require 0 <= n <= yields.size, fewer.size == yields.size, more.size == yields.size
+  require 0 <= n <= outlooks.size, fewer.size == outlooks.size, more.size == outlooks.size
   require every i in 0..n {
     more[i] <= fewer[i] + if i == at { 1 } else { 0 }
   }
 
-  claim numerator(yields, more, n)
-    <= numerator(yields, fewer, n) + if 0 <= at < n { denominator(yields, n) } else { 0 }
+  claim numerator(outlooks, more, n)
+    <= numerator(outlooks, fewer, n) + if 0 <= at < n { denominator(outlooks, n) } else { 0 }
 
-  if n > 0 { one_more_brings_at_most_one(yields, fewer, more, at, n - 1) }
+  if n > 0 {
+    one_more_brings_at_most_one(outlooks, fewer, more, at, n - 1)
+  }
 }
 
-pub proof fn nobody_brings_none(yields: [Yield], counts: [Int], n: Int) {
-  require 0 <= n <= yields.size, counts.size == yields.size
+// Mailing nothing never takes a juror away, and brings none unless something is ordered.
+pub proof fn nobody_brings_none(outlooks: [Outlook], counts: [Int], n: Int) {
+  require 0 <= n <= outlooks.size, counts.size == outlooks.size
   require every count in counts { count == 0 }
-  claim numerator(yields, counts, n) == 0
+  claim numerator(outlooks, counts, n) >= 0
+  claim if outlooks.all(area => area.qualified == 0 and area.awaited == 0) {
+    numerator(outlooks, counts, n) == 0
+  }
 
-  if n > 0 { nobody_brings_none(yields, counts, n - 1) }
+  if n > 0 { nobody_brings_none(outlooks, counts, n - 1) }
 }

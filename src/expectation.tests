@@ -1,9 +1,18 @@
-fn rate(qualified: Int, mailed: Int) -> Yield { Yield { qualified, mailed } }
+fn rate(qualified: Int, mailed: Int) -> Outlook { Outlook { yield: Yield { qualified, mailed } } }
 
 test "yields add up as fractions" {
   expected = expected_jurors([rate(1, 3), rate(2, 4), rate(0, 9)], [10, 5, 100])
   expect expected.text() == "35/6" and expected.rounded_down() == 5
   expect expected.is_at_least(5) and not expected.is_at_least(6)
+}
+
+test "those who have qualified count whole, and awaited summonses count as new ones do" {
+  outlooks = [
+    Outlook { ..rate(1, 3), qualified: 7, awaited: 4 },
+    Outlook { ..rate(0, 9), qualified: 2, awaited: 50 },
+  ]
+  expect expected_jurors(outlooks, [0, 0]).text() == "31/3"
+  expect expected_jurors(outlooks, [2, 5]).text() == "11/1"
 }
 
 expect expected_jurors([], []).text() == "0/1"

@@ -2,7 +2,7 @@
 import json { Json }
 import maps
 import ./allocation { Headcount }
-import ./expectation { Yield, covers }
+import ./expectation { Outlook, Yield, covers }
 import ./shares { Addresses, Pool, Population, max_areas }
 
 // Its yield is none if it has never been mailed.
@@ -56,13 +56,17 @@ pub type Plan {
 pub Plan is Json
 
 // No juror is counted on from an area with no history.
-fn yields_of(areas: Map<Text, Area>) -> List<Yield> {
+fn outlooks_of(areas: Map<Text, Area>) -> List<Outlook> {
   claim result.size == areas.size
   claim every i, area in areas.values() {
-    if area.yield is some(known) { result[i] == known } else { result[i].qualified == 0 }
+    if area.yield is some(known) {
+      result[i].yield == known
+    } else {
+      result[i].yield.qualified == 0
+    }
   }
 
-  areas.values().map(area => area.yield else Yield { qualified: 0, mailed: 1 })
+  areas.values().map(area => Outlook { yield: area.yield else Yield { qualified: 0, mailed: 1 } })
 }
 
 fn pools_of(areas: Map<Text, Area>) -> List<Pool> {
@@ -87,13 +91,13 @@ pub fn make(areas: Map<Text, Area>, headcount: Headcount) -> Plan {
   claim result.headcount == headcount and result.areas.keys() == areas.keys()
   claim every i in 0..areas.size { result.areas.value_at(i).shows(areas.value_at(i)) }
 
-  claim result.counts() == allocation.allocate(pools_of(areas), yields_of(areas), headcount)
-  claim (result.status is :covered) == covers(yields_of(areas), result.counts(), headcount)
+  claim result.counts() == allocation.allocate(pools_of(areas), outlooks_of(areas), headcount)
+  claim (result.status is :covered) == covers(outlooks_of(areas), result.counts(), headcount)
 
   // No mailing by population that would do has a smaller total.
   claim every other: [Int] {
     if shares.is_in_order(pools_of(areas), other)
-        and allocation.suffices(pools_of(areas), yields_of(areas), other, headcount) {
+        and allocation.suffices(pools_of(areas), outlooks_of(areas), other, headcount) {
       result.total <= other.sum()
     }
   }
@@ -101,15 +105,15 @@ pub fn make(areas: Map<Text, Area>, headcount: Headcount) -> Plan {
   // Both figures are what the counts are expected to bring.
   claim expectation.spells(
     result.expected_qualified,
-    expectation.numerator(yields_of(areas), result.counts(), areas.size),
-    expectation.denominator(yields_of(areas), areas.size),
+    expectation.numerator(outlooks_of(areas), result.counts(), areas.size),
+    expectation.denominator(outlooks_of(areas), areas.size),
   )
-  claim covers(yields_of(areas), result.counts(), result.expected_qualified_rounded_down)
-    and not covers(yields_of(areas), result.counts(), result.expected_qualified_rounded_down + 1)
+  claim covers(outlooks_of(areas), result.counts(), result.expected_qualified_rounded_down)
+    and not covers(outlooks_of(areas), result.counts(), result.expected_qualified_rounded_down + 1)
 
-  yields = yields_of(areas)
-  counts = allocation.allocate(pools_of(areas), yields, headcount)
-  expected = expectation.expected_jurors(yields, counts)
+  outlooks = outlooks_of(areas)
+  counts = allocation.allocate(pools_of(areas), outlooks, headcount)
+  expected = expectation.expected_jurors(outlooks, counts)
   is_covered = expected.is_at_least(headcount)
   lines = lines_for(areas, counts)
   Plan {
