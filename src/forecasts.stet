@@ -13,7 +13,7 @@ import ./areas
 import ./calendar { Week }
 import ./expectation { Yield }
 import ./plan { Plan }
-import ./shares { Pool }
+import ./progress { Tally }
 import ./yields
 
 pub fn add_routes(edit router: http.Router<Text>) {
@@ -61,8 +61,15 @@ fn work_out(edit tx: Tx, court: Court, week: Week, headcount: Headcount) -> Fore
 
   rows = tx.all<areas.Area>("select * from {access.areas(court)} order by code")
   by_code = Map.of(rows, area => {
-    pool = Pool { population: area.population, addresses: area.eligible_addresses }
-    (copy area.code, plan.Area { name: area.name, pool, yield: history.get(area.code) })
+    found = plan.Area {
+      name: area.name,
+      population: area.population,
+      addresses: area.eligible_addresses,
+      yield: history.get(area.code),
+      orders: Tally {},
+    }
+
+    (copy area.code, found)
   })
 
   Forecast { week, computed_at: Clock.now(), plan: plan.make(by_code, headcount) }

@@ -378,7 +378,7 @@ test "a plan covers its headcount, with a share for each area" {
     expect reply.int_at("plan.areas.south.summonses") == 100
     expect reply.json_at("plan.areas.north")
       == `{"name":"North ann","population":30000,`
-        + `"eligible_addresses":600,"yield":{"qualified":25,"mailed":100},"summonses":300}`
+        + `"eligible_addresses":600,"yield":{"qualified":25,"mailed":100},"ordered":0,"summonses":300}`
     expect office.plan("2027-03-15").status() == 404
   })
 }
@@ -933,7 +933,7 @@ fn PlainCourt.expect_plan(self, office: Office) {
       line = line.object("yield", yield)
     }
 
-    lines = lines.object(code, line.int("summonses", counts[i]))
+    lines = lines.object(code, line.int("ordered", 0).int("summonses", counts[i]))
     limit = if status == "short" { area.limit() } else { "" }
     if limit != "" { limits = limits.text(code, limit) }
     sheet.push("{far_week}|{code}|Town {code}|{counts[i]}|{status}|{limit}")
@@ -944,6 +944,7 @@ fn PlainCourt.expect_plan(self, office: Office) {
     .int("headcount", @headcount)
     .text("status", status)
     .int("total", counts.sum())
+    .text("expected_from_orders", "0/1")
     .text("expected_qualified", "{brought / common}/{whole / common}")
     .int("expected_qualified_rounded_down", brought / whole)
     .object("limiting_areas", limits)

@@ -1,20 +1,31 @@
-// A week's mailing plan, as it's served.
+// A week's mailing plan, as it's served. Its summonses are a top-up: what's still to mail, given
+// the week's orders.
 import json { Json }
 import maps
 import ./allocation { Headcount }
 import ./expectation { Outlook, Yield, covers }
+import ./progress { Count, Tally }
 import ./shares { Addresses, Pool, Population, max_areas }
 
 // Its yield is none if it has never been mailed.
-pub data Area { name: Text, pool: Pool, yield: Yield? }
+pub data Area {
+  name: Text,
+  population: Population,
+  addresses: Addresses,
+  yield: Yield?,
+  orders: Tally,
+}
 
 pub data Line {
   name: Text,
   population: Population,
   eligible_addresses: Addresses,
   yield: Yield?,
+  ordered: Count = 0,
   summonses: Int,
 }
+
+spec fn Line.room(self) -> Int { max(@eligible_addresses - @ordered, 0) }
 
 pub type Status = covered | short
 
@@ -26,23 +37,24 @@ spec fn Line.is_limited_by(self, limit: Limit) -> Bool {
   match limit {
     :no_history => @yield is none
     :nobody_qualified => @yield is some(known) and known.qualified == 0
-    :out_of_addresses =>
-      @yield is some(known) and known.qualified > 0 and @summonses == @eligible_addresses
+    :out_of_addresses => @yield is some(known) and known.qualified > 0 and @summonses == @room()
   }
 }
 
-// Both maps are by the area's code.
+// Both maps are by the area's code. The defaults are for plans that were saved before there were
+// orders.
 pub type Plan {
   pub readonly headcount: Headcount,
   pub readonly status: Status,
   pub readonly total: Int,
+  pub readonly expected_from_orders: Text = "0/1",
   pub readonly expected_qualified: Text,
   pub readonly expected_qualified_rounded_down: Int,
   pub readonly limiting_areas: Map<Text, Limit>,
   pub readonly areas: Map<Text, Line>,
 }
   claim @total == maps.sum(@areas, line => line.summonses)
-  claim every _, line in @areas { 0 <= line.summonses <= line.eligible_addresses }
+  claim every _, line in @areas { 0 <= line.summonses <= line.room() }
   claim (@status is :covered) == (@expected_qualified_rounded_down >= @headcount)
 
   // A week is short only once every area has given all that it can, so each of them limits it.
@@ -55,34 +67,47 @@ pub type Plan {
 
 pub Plan is Json
 
-// No juror is counted on from an area with no history.
+// An area with no history is only counted on for those who have qualified.
 fn outlooks_of(areas: Map<Text, Area>) -> List<Outlook> {
   claim result.size == areas.size
   claim every i, area in areas.values() {
-    if area.yield is some(known) {
-      result[i].yield == known
-    } else {
-      result[i].yield.qualified == 0
-    }
+    result[i].qualified == area.orders.qualified
+      and result[i].awaited == area.orders.awaited
+      and if area.yield is some(known) {
+        result[i].yield == known
+      } else {
+        result[i].yield.qualified == 0
+      }
   }
 
-  areas.values().map(area => Outlook { yield: area.yield else Yield { qualified: 0, mailed: 1 } })
+  areas.values().map(area => Outlook {
+    yield: area.yield else Yield { qualified: 0, mailed: 1 },
+    qualified: area.orders.qualified,
+    awaited: area.orders.awaited,
+  })
 }
 
 fn pools_of(areas: Map<Text, Area>) -> List<Pool> {
   claim result.size == areas.size
-  claim every i, area in areas.values() { result[i] == area.pool }
+  claim every i, area in areas.values() {
+    result[i].population == area.population
+      and result[i].addresses == area.addresses
+      and result[i].ordered == area.orders.summonses
+  }
 
-  areas.values().map(area => area.pool)
+  areas.values().map(area => {
+    Pool { population: area.population, addresses: area.addresses, ordered: area.orders.summonses }
+  })
 }
 
 pub spec fn Plan.counts(self) -> [Int] { @areas.values().map(line => line.summonses) }
 
 spec fn Line.shows(self, area: Area) -> Bool {
   @name == area.name
-    and @population == area.pool.population
-    and @eligible_addresses == area.pool.addresses
+    and @population == area.population
+    and @eligible_addresses == area.addresses
     and @yield == area.yield
+    and @ordered == area.orders.summonses
 }
 
 // The areas are by code. Where they tie for a summons, the earlier gets it.
@@ -102,7 +127,14 @@ pub fn make(areas: Map<Text, Area>, headcount: Headcount) -> Plan {
     }
   }
 
-  // Both figures are what the counts are expected to bring.
+  // This is what the orders are expected to bring if no more is mailed.
+  claim expectation.spells(
+    result.expected_from_orders,
+    expectation.numerator(outlooks_of(areas), List.filled(areas.size, 0), areas.size),
+    expectation.denominator(outlooks_of(areas), areas.size),
+  )
+
+  // Both figures are what the orders and the counts together are expected to bring.
   claim expectation.spells(
     result.expected_qualified,
     expectation.numerator(outlooks_of(areas), result.counts(), areas.size),
@@ -120,6 +152,7 @@ pub fn make(areas: Map<Text, Area>, headcount: Headcount) -> Plan {
     headcount,
     status: if is_covered { :covered } else { :short },
     total: Int(maps.sum(lines, line => line.summonses)),
+    expected_from_orders: expectation.expected_jurors(outlooks, List.filled(areas.size, 0)).text(),
     expected_qualified: expected.text(),
     expected_qualified_rounded_down: expected.rounded_down(),
     limiting_areas: if is_covered { Map() } else { limits_of(areas) },
@@ -155,9 +188,10 @@ fn lines_for(areas: Map<Text, Area>, counts: [Int]) -> Map<Text, Line> {
 fn line_for(area: Area, summonses: Int) -> Line {
   Line {
     name: area.name,
-    population: area.pool.population,
-    eligible_addresses: area.pool.addresses,
+    population: area.population,
+    eligible_addresses: area.addresses,
     yield: area.yield,
+    ordered: area.orders.summonses,
     summonses,
   }
 }
