@@ -73,7 +73,7 @@ pub Member is verbs.Caller<Text> {
   }
 }
 
-// A member who may change the court's areas and returns.
+// A member who may change the court's areas, returns and orders.
 pub check Clerk { pub readonly court: Court }
 
 pub Clerk is verbs.Caller<Text> {
@@ -86,7 +86,7 @@ pub Clerk is verbs.Caller<Text> {
 }
 
 // A member who may change the court's headcounts.
-pub check Scheduler { court: Court }
+pub check Scheduler { pub readonly court: Court }
 
 pub Scheduler is verbs.Caller<Text> {
   checks = ["member", "sets_headcounts"]
@@ -179,14 +179,54 @@ pub fn mailings_to_change(edit tx: Tx, clerk: Clerk) -> sql.Writable<Mailings> {
   Mailings.writable(clerk.court)
 }
 
-// A write of an area or a mailing ends by changing its court's row. Locking that first keeps two
-// clerks' batches from deadlocking.
+pub type Orders {}
+
+Orders is tables.OfTenant {
+  Tenant = CourtKind
+  name = "mail_order"
+  tenant_column = "court_id"
+}
+
+pub type OrderLines {}
+
+OrderLines is tables.OfTenant {
+  Tenant = CourtKind
+  name = "order_line"
+  tenant_column = "court_id"
+}
+
+pub fn orders(court: Court) -> sql.Rows<Orders> { Orders.readable(court) }
+
+pub fn order_lines(court: Court) -> sql.Rows<OrderLines> { OrderLines.readable(court) }
+
+pub fn orders_to_change(
+  edit tx: Tx,
+  clerk: Clerk,
+) -> (sql.Writable<Orders>, sql.Writable<OrderLines>) {
+  take_turn(edit tx, clerk)
+  (Orders.writable(clerk.court), OrderLines.writable(clerk.court))
+}
+
+// The highest number that each week's orders have had, which the database keeps (database.stet).
+pub type LastOrders {}
+
+LastOrders is tables.OfTenant {
+  Tenant = CourtKind
+  name = "last_order"
+  outlives = ["week"]  // A number stays used after its order is canceled and its week withdrawn.
+  tenant_column = "court_id"
+}
+
+pub fn last_orders(court: Court) -> sql.Rows<LastOrders> { LastOrders.readable(court) }
+
+// A write of an area, a mailing or an order ends by changing its court's row. Locking that first
+// keeps two clerks' batches from deadlocking.
 fn take_turn(edit tx: Tx, clerk: Clerk) {
   tx.execute("select 1 from {Courts.writable(clerk.court)} for no key update")
 }
 
-// The database raises these at each change of a court's mailings or areas (database.stet).
-pub data Versions { history_version: Int, areas_version: Int }
+// The database raises these at each change of a court's history, areas or orders (database.stet).
+pub data Versions { history_version: Int, areas_version: Int, orders_version: Int }
 pub Versions is Row
 
 pub fn versions(edit tx: Tx, court: Court) -> Versions {

@@ -45,6 +45,11 @@ fn set_area(clerk: Clerk, edit tx: Tx, code: Code, new: Details) {
 }
 
 fn remove_area(clerk: Clerk, edit tx: Tx, code: Code) {
+  lines = access.order_lines(clerk.court)
+  if tx.one<Int>("select 1 from {lines} where area = {code} limit 1") is not none {
+    fail error.conflict("the area is in an order", code: "has_orders")
+  }
+
   history = access.mailings(clerk.court)
   if tx.one<Int>("select 1 from {history} where area = {code} limit 1") is not none {
     fail error.conflict("the area has recorded mailings", code: "has_mailings")

@@ -234,5 +234,89 @@ pub Migrations is db.Schema {
       "never_truncate_request",
       "create trigger never_truncated before truncate on request execute function refuse_truncate()",
     ).ignorable(),
+
+    // This one isn't ignorable, since an older build would have clerks mail again what's ordered.
+    db.step(
+      "create_order",
+      """
+        create table mail_order (
+          court_id bigint not null,
+          week date not null,
+          number bigint not null check (number >= 1),
+          closed boolean not null,
+          primary key (court_id, week, number),
+          foreign key (court_id, week) references request);
+        create table order_line (
+          court_id bigint not null,
+          week date not null,
+          number bigint not null,
+          area text collate "C" not null,
+          summonses bigint not null check (summonses >= 1),
+          undeliverable bigint not null check (undeliverable >= 0),
+          disqualified bigint not null check (disqualified >= 0),
+          excused bigint not null check (excused >= 0),
+          qualified bigint not null check (qualified >= 0),
+          constraint returns_were_ordered
+            check (undeliverable + disqualified + excused + qualified <= summonses),
+          primary key (court_id, week, number, area),
+          foreign key (court_id, week, number) references mail_order on delete cascade,
+          foreign key (court_id, area) references area (court_id, code));
+        create index order_line_by_area on order_line (court_id, area, week)
+        """,
+    ),
+    db.step(
+      "create_last_order",
+      """
+        create table last_order (
+          court_id bigint not null references court,
+          week date not null,
+          number bigint not null,
+          primary key (court_id, week));
+        create function use_up_number() returns trigger
+        language plpgsql set search_path from current as $$
+        begin
+          insert into last_order values (new.court_id, new.week, new.number)
+          on conflict (court_id, week) do update
+          set number = greatest(last_order.number, excluded.number);
+          return null;
+        end $$;
+        create trigger numbered after insert or update of court_id, week, number on mail_order
+          for each row execute function use_up_number()
+        """,
+    ),
+    db.step(
+      "add_orders_version",
+      "alter table court add column orders_version bigint not null default 0",
+    ),
+    db.step(
+      "stamp_orders_version",
+      "alter table saved_plan add column orders_version bigint not null default 0",
+    ),
+    db.step(
+      "version_each_change_of_order",
+      """
+        create trigger added after insert on mail_order referencing new table as changed
+          for each statement execute function raise_version('orders_version');
+        create trigger updated_from after update on mail_order referencing old table as changed
+          for each statement execute function raise_version('orders_version');
+        create trigger updated_to after update on mail_order referencing new table as changed
+          for each statement execute function raise_version('orders_version');
+        create trigger deleted after delete on mail_order referencing old table as changed
+          for each statement execute function raise_version('orders_version')
+        """,
+    ),
+    db.step(
+      "version_each_change_of_order_line",
+      """
+        create trigger added after insert on order_line referencing new table as changed
+          for each statement execute function raise_version('orders_version');
+        create trigger updated_from after update on order_line referencing old table as changed
+          for each statement execute function raise_version('orders_version');
+        create trigger updated_to after update on order_line referencing new table as changed
+          for each statement execute function raise_version('orders_version');
+        create trigger deleted after delete on order_line referencing old table as changed
+          for each statement execute function raise_version('orders_version')
+        """,
+    ),
   ]
 }

@@ -13,7 +13,7 @@ import ./areas
 import ./calendar { Week }
 import ./expectation { Yield }
 import ./plan { Plan }
-import ./progress { Tally }
+import ./progress { History, Sent }
 import ./yields
 
 pub fn add_routes(edit router: http.Router<Text>) {
@@ -52,24 +52,41 @@ fn basis_of(edit tx: Tx, court: Court, week: Week) -> Basis? {
   Basis { versions: access.versions(edit tx, court), headcount }
 }
 
+data SentTo is Row { area: Text, sent: Sent }
+
+fn orders_by_area(edit tx: Tx, court: Court, week: Week) -> Map<Text, List<Sent>> {
+  rows = tx.all<SentTo>("""
+    select area, closed as is_closed, summonses, qualified,
+      undeliverable + disqualified + excused + qualified as returned
+    from {access.order_lines(court)} join {access.orders(court)} using (week, number)
+    where week = {week}
+    """)
+
+  var by_area = Map<Text, List<Sent>>()
+  for row in rows { by_area.get_or_insert(row.area, []).push(row.sent) }
+  by_area
+}
+
+fn to_plan(area: areas.Area, returns: yields.Returns?, orders: [Sent]) -> plan.Area {
+  history =
+    returns.map(all => History { mailed: all.mailed, returned: all.mailed - all.not_returned })
+  plan.Area {
+    name: area.name,
+    population: area.population,
+    addresses: area.eligible_addresses,
+    yield: returns.map(all => Yield { qualified: all.qualified, mailed: all.mailed }),
+    orders: progress.tally(orders, history else History {}),
+  }
+}
+
 fn work_out(edit tx: Tx, court: Court, week: Week, headcount: Headcount) -> Forecast {
   claim if succeeds { result.week == week and result.plan.headcount == headcount }
 
-  history = Map.of(yields.of_court(edit tx, court), returns => {
-    (copy returns.area, Yield { qualified: returns.qualified, mailed: returns.mailed })
-  })
-
+  history = Map.of(yields.of_court(edit tx, court), returns => (copy returns.area, copy returns))
+  orders = orders_by_area(edit tx, court, week)
   rows = tx.all<areas.Area>("select * from {access.areas(court)} order by code")
   by_code = Map.of(rows, area => {
-    found = plan.Area {
-      name: area.name,
-      population: area.population,
-      addresses: area.eligible_addresses,
-      yield: history.get(area.code),
-      orders: Tally {},
-    }
-
-    (copy area.code, found)
+    (copy area.code, to_plan(area, history.get(area.code), orders.get(area.code) else []))
   })
 
   Forecast { week, computed_at: Clock.now(), plan: plan.make(by_code, headcount) }
@@ -135,8 +152,8 @@ spec fn is_saved_with(forecast: Forecast, court: Court, week: Week, basis: Basis
   }
 }
 
-// Every plan that's served comes from here.
-fn current(edit tx: Tx, court: Court, week: Week) -> Forecast {
+// Every plan that's served or ordered comes from here.
+pub fn current(edit tx: Tx, court: Court, week: Week) -> Forecast {
   // It's worked out now, or else it was stamped with the basis as that is now.
   claim if succeeds {
     any basis_of(_, whose, when) returned some(basis) {

@@ -37,10 +37,15 @@ fn set_headcount(scheduler: Scheduler, edit tx: Tx, week: Week, wanted: Wanted) 
 
 fn withdraw(scheduler: Scheduler, edit tx: Tx, week: Week) {
   refuse_if_begun(week)
+  orders = access.orders(scheduler.court)
+  if tx.one<Int>("select 1 from {orders} where week = {week} limit 1") is not none {
+    fail error.conflict("the week has orders", code: "has_orders")
+  }
+
   tx.must_change("delete from {access.requests_to_change(scheduler)} where week = {week}")
 }
 
-fn refuse_if_begun(week: Week) {
+pub fn refuse_if_begun(week: Week) {
   if not calendar.is_upcoming(week) {
     fail error.conflict("the week has begun", code: "week_begun")
   }

@@ -20,6 +20,7 @@ import ./forecasts
 import ./headcounts
 import ./mailings
 import ./nightly
+import ./orders
 import ./yields
 
 // No route or job gets at a saved plan or at kept yields, but through the functions that are proved
@@ -35,6 +36,7 @@ fn add_routes(edit router: http.Router<Text>, refresh_hour: time.Hour) {
   yields.add_routes(edit router)
   headcounts.add_routes(edit router)
   forecasts.add_routes(edit router)
+  orders.add_routes(edit router)
   nightly.add_work(edit router, refresh_hour)
   router.health("/healthz", () => true)
 }

@@ -623,6 +623,133 @@ test "a withdrawn week has no plan, even if one was saved" {
   })
 }
 
+// ## Orders
+
+const week_orders: Str = "weeks/2027-03-08/orders"
+
+// Returns the status, and after it the code of a refusal.
+fn outcome(reply: Reply) -> Text {
+  if reply.status() == 409 { "409 {reply.text_at("code")}" } else { "{reply.status()}" }
+}
+
+fn Office.order(self, total: Int, week: Str = next_week) -> Reply {
+  @client.post("{@court}/weeks/{week}/orders", json.object().int("total", total).finish())
+}
+
+// Returns the plan's status, each area's ordered summonses and top-up, and both expectations.
+fn Office.summary(self, week: Str = next_week) -> Text {
+  plan = json.decode<forecasts.Forecast>(@plan(week).body).plan
+  lines = plan.areas.map((code, line) => "{code} {line.ordered}+{line.summonses}").join(", ")
+  "{plan.status.name}: {lines}; {plan.expected_from_orders} of {plan.expected_qualified}"
+}
+
+// Every summons in the history of this one came back.
+fn readme_county() -> Office {
+  office = county()
+  history: List<Text> = [
+    `{"area":"north","week":"2027-02-15","mailed":100,`
+      + `"undeliverable":30,"disqualified":20,"excused":25,"qualified":25}`,
+    `{"area":"south","week":"2027-02-15","mailed":100,`
+      + `"undeliverable":10,"disqualified":5,"excused":10,"qualified":75}`,
+  ]
+  expect office.send(history).status() == 204
+  office
+}
+
+const first_order: Text = `{"number":1,"closed":false,"total":400,"areas":{`
+  + `"north":{"summonses":300,"undeliverable":0,"disqualified":0,"excused":0,"qualified":0},`
+  + `"south":{"summonses":100,"undeliverable":0,"disqualified":0,"excused":0,"qualified":0}}}`
+
+test "a plan is ordered by its total, and then there's nothing more to mail" {
+  with_server(() => {
+    office = readme_county()
+    if each(true, false) { pass_the_night() }
+    expect outcome(office.order(399)) == "409 plan_changed"
+    expect outcome(office.order(0)) == "409 plan_changed"
+    expect office.get(week_orders).json_at("items") == "[]"
+
+    reply = office.order(400)
+    expect reply.status() == 201 and reply.body.trim() == first_order
+    expect office.get(week_orders).json_at("items") == "[{first_order}]"
+    expect office.summary() == "covered: north 300+0, south 100+0; 150/1 of 150/1"
+    expect office.total() == 0
+    expect outcome(office.order(400)) == "409 plan_changed"
+    expect outcome(office.order(0)) == "409 nothing_to_mail"
+  })
+}
+
+test "only an upcoming week that has a headcount can be ordered" {
+  with_server(() => {
+    office = readme_county()
+    expect office.order(400, "2027-03-15").status() == 404
+    expect office.get("weeks/2027-03-15/orders").status() == 404
+    skip(day * 7)
+    for total in [399, 400] { expect outcome(office.order(total)) == "409 week_begun" }
+    expect outcome(office.order(400, "2027-03-01")) == "409 week_begun"
+  })
+}
+
+test "of twenty clerks who order a plan at once, just one does" {
+  with_server(() => {
+    office = readme_county()
+    outcomes = tasks.map_index(20, _ => outcome(office.order(400)))
+    expect outcomes.count(it => it == "201") == 1
+    expect outcomes.count(it => it == "409 plan_changed") == 19
+    expect office.get(week_orders).json_at("items") == "[{first_order}]"
+  })
+}
+
+test "a week's orders and its top-up share its addresses" {
+  with_server(() => {
+    office = readme_county()
+    limits = `{"north":"out_of_addresses","south":"out_of_addresses"}`
+    expect office.order(400).status() == 201 and office.request(next_week, 376) == 204
+    expect office.summary() == "short: north 300+300, south 100+200; 150/1 of 375/1"
+    expect office.plan().json_at("plan.limiting_areas") == limits
+
+    expect office.set_area("north", 30_000, 250) == 204
+    expect office.summary() == "short: north 300+0, south 100+200; 150/1 of 300/1"
+    expect office.plan().json_at("plan.limiting_areas") == limits
+
+    expect office.request(next_week, 100) == 204
+    expect office.summary() == "covered: north 300+0, south 100+0; 150/1 of 150/1"
+    expect office.get(week_orders).json_at("items") == "[{first_order}]"
+  })
+}
+
+test "an area that's behind catches up first, and an order leaves out those that are sent nothing" {
+  with_server(() => {
+    office = readme_county()
+    expect office.order(400).status() == 201 and office.set_area("east", 10_000, 500) == 204
+    history = `{"area":"east","week":"2027-02-15","mailed":100,`
+      + `"undeliverable":50,"disqualified":0,"excused":0,"qualified":50}`
+    expect office.send([history]).status() == 204 and office.request(next_week, 170) == 204
+    expect office.summary() == "covered: east 0+40, north 300+0, south 100+0; 150/1 of 170/1"
+
+    reply = office.order(40)
+    expect reply.int_at("number") == 2
+      and reply.json_at("areas")
+        == `{"east":{"summonses":40,"undeliverable":0,"disqualified":0,"excused":0,"qualified":0}}`
+    page = office.get("{week_orders}?limit=1")
+    expect page.json_at("items") == "[{first_order}]"
+    expect office.get("{week_orders}?after={page.text_at("next")}").json_at("items")
+      == "[{reply.body.trim()}]"
+  })
+}
+
+test "a week keeps its headcount, and an area stays, for as long as they have orders" {
+  with_server(() => {
+    office = readme_county()
+    expect office.set_area("new", 10_000, 500) == 204 and office.set_area("tiny", 1, 1) == 204
+    expect office.order(500).status() == 201 and office.request("2027-03-15", 1) == 204
+    for path in ["weeks/{next_week}", "areas/new", "areas/north"] {
+      expect outcome(office.client.delete("{office.court}/{path}")) == "409 has_orders"
+    }
+
+    expect office.delete("areas/tiny") == 204 and office.delete("weeks/2027-03-15") == 204
+  })
+}
+
 // ## Imports
 // Other programs may write to the database, as when a court's old records are loaded.
 
@@ -1069,6 +1196,12 @@ fn set_up_court(name: Str) -> Customer {
   expect office.plan(weeks[0]).status() == 200
     and office.get("weeks/{weeks[0]}/plan.csv").status() == 200
 
+  // The first week gets two orders, and the second is left for the test to order.
+  for headcount in [50, 150] {
+    expect office.request(weeks[0], headcount) == 204
+    expect office.order(office.total(weeks[0]), weeks[0]).status() == 201
+  }
+
   clerk = hire(office.court, "{name}'s clerk", "clerk")
   scheduler = hire(office.court, "{name}'s scheduler", "scheduler")
   (spare_id, spare) = add_account("{name}'s spare")
@@ -1079,7 +1212,7 @@ fn set_up_court(name: Str) -> Customer {
   expect office.record("{name}-gone", "2027-02-15", 100, 25) == 204
   expect office.delete("mailings/{name}-gone/2027-02-15") == 204
   expect office.delete("areas/{name}-gone") == 204
-  for list in ["areas", "mailings", "members", "weeks"] {
+  for list in ["areas", "mailings", "members", "weeks", "weeks/{weeks[0]}/orders"] {
     expect office.get("{list}?after={office.get("{list}?limit=1").text_at("next")}").status() == 200
   }
 
@@ -1091,6 +1224,8 @@ fn set_up_court(name: Str) -> Customer {
       ([clerk], "select * from request"),
       ([scheduler], "select * from mailing"),
       ([scheduler], "select * from area"),
+      ([scheduler], "select * from mail_order"),
+      ([scheduler], "select * from order_line"),
       ([office.client], "select * from membership"),
     ],
     leavers: [(spare, admin().new_request("DELETE", "{office.court}/members/{spare_id}", ""))],

@@ -1,4 +1,5 @@
 // How far a week's orders to one area have come: who has qualified, and what's still awaited.
+import sql { Row }
 import ./shares { max_people }
 
 pub type Count = Int where 0 <= it <= max_people
@@ -6,6 +7,8 @@ pub type Count = Int where 0 <= it <= max_people
 // One order's summonses to the area. `returned` counts all four kinds of return.
 pub data Sent { is_closed: Bool, summonses: Count, returned: Count, qualified: Count }
   where qualified <= returned <= summonses
+
+pub Sent is Row
 
 // How many of the summonses in the area's history came back.
 pub data History { mailed: Int = 0, returned: Int = 0 } where 0 <= returned <= mailed

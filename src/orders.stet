@@ -1,0 +1,106 @@
+// Clerks order a week's plan for mailing.
+import error
+import json { Json }
+import maps
+import sql { Row }
+import server/db { Page, Tx }
+import server/http { Created }
+import server/verbs { Verbs }
+import ./access { Clerk, Court, Member }
+import ./calendar { Week }
+import ./courts { Paging }
+import ./forecasts
+import ./headcounts
+import ./plan { Plan }
+import ./progress { Count }
+
+pub fn add_routes(edit router: http.Router<Text>) {
+  // Ordering works out a plan, and the largest court's orders have 1,000 lines each.
+  router.with(http.Options { cpu: 2s }, group => {
+    group.change_then("POST /courts/:court/weeks/:week/orders", place, show_placed)
+    group.query("GET /courts/:court/weeks/:week/orders", list)
+  })
+}
+
+// An order's summonses to one area, and how they've come back.
+data Line is Json, Row {
+  summonses: Count,
+  undeliverable: Count = 0,
+  disqualified: Count = 0,
+  excused: Count = 0,
+  qualified: Count = 0,
+}
+
+data LineRow is Row { week: Week, number: Int, area: Text, line: Line }
+data OrderRow is Row { week: Week, number: Int, closed: Bool }
+
+// The areas are by code.
+type Order { number: Int, closed: Bool, total: Int, areas: Map<Text, Line> }
+  claim @total == maps.sum(@areas, line => line.summonses)
+
+Order is Json
+
+fn with_lines(edit tx: Tx, court: Court, order: OrderRow) -> Order {
+  rows = tx.all<LineRow>("""
+    select * from {access.order_lines(court)}
+    where week = {order.week} and number = {order.number} order by area
+    """)
+  areas = Map.of(rows, row => (copy row.area, row.line))
+  total = Int(maps.sum(areas, line => line.summonses))
+  Order { number: order.number, closed: order.closed, total, areas }
+}
+
+fn find(edit tx: Tx, court: Court, week: Week, number: Int) -> Order? {
+  order = try tx.one<OrderRow>(
+    "select * from {access.orders(court)} where week = {week} and number = {number}"
+  )
+  with_lines(edit tx, court, order)
+}
+
+// The total of the plan that the clerk has seen.
+data Seen is Json { total: Int }
+data Placed is Json { week: Week, number: Int }
+
+// The plan is read in the transaction that orders it. So of two clerks who saw the same need, the
+// second finds that it has been met.
+fn place(clerk: Clerk, edit tx: Tx, week: Week, seen: Seen) -> http.Noted<db.NoNote, Placed> {
+  headcounts.refuse_if_begun(week)
+  (orders, lines) = access.orders_to_change(edit tx, clerk)
+  top_up = forecasts.current(edit tx, clerk.court, week).plan
+  if top_up.total != seen.total {
+    fail error.conflict("that isn't the plan's total", code: "plan_changed")
+  }
+
+  if top_up.total == 0 {
+    fail error.conflict("the plan has nothing to mail", code: "nothing_to_mail")
+  }
+
+  last = tx.one<Int>("select number from {access.last_orders(clerk.court)} where week = {week}")
+  number = (last else 0) + 1
+  tx.insert(orders, OrderRow { week, number, closed: false })
+  _ = tx.insert_all(lines, lines_to_mail(top_up, week, number))
+  http.Noted { note: (), reply: Placed { week, number } }
+}
+
+fn lines_to_mail(top_up: Plan, week: Week, number: Int) -> List<LineRow> {
+  var rows = List<LineRow>()
+  for code, line in top_up.areas {
+    if line.summonses > 0 {
+      rows.push(LineRow { week, number, area: code, line: Line { summonses: line.summonses } })
+    }
+  }
+
+  rows
+}
+
+// A retry under the same idempotency key is sent this again, unless the order has been canceled.
+fn show_placed(clerk: Clerk, edit tx: Tx, placed: Placed) -> Created<Order>? {
+  Created(try find(edit tx, clerk.court, placed.week, placed.number))
+}
+
+fn list(member: Member, edit tx: Tx, week: Week, paging: Paging) -> Page<Order> {
+  _ = error.found(tx.one<Int>("select 1 from {access.requests(member.court)} where week = {week}"))
+  rows = access.orders(member.court).where("week = {week}")
+  page = tx.page<OrderRow>(rows, "number", paging.page())
+  Page { items: page.items.map(order => with_lines(edit tx, member.court, order)), next: page.next }
+}
