@@ -750,6 +750,73 @@ test "a week keeps its headcount, and an area stays, for as long as they have or
   })
 }
 
+fn Office.cancel(self, number: Int, week: Str = next_week) -> Text {
+  outcome(@client.delete("{@court}/weeks/{week}/orders/{number}"))
+}
+
+test "a canceled order is wanted again, and its number is never reused" {
+  with_server(() => {
+    office = readme_county()
+    expect office.order(400).status() == 201
+    if each(true, false) { pass_the_night() }
+    expect office.cancel(1) == "204" and office.cancel(1) == "404"
+    expect office.summary() == "covered: north 0+300, south 0+100; 0/1 of 150/1"
+    expect office.order(400).int_at("number") == 2 and office.cancel(2) == "204"
+
+    expect office.delete("weeks/{next_week}") == 204 and office.request(next_week, 150) == 204
+    expect office.order(400).int_at("number") == 3
+    expect office.request("2027-03-15", 150) == 204
+    expect office.order(400, "2027-03-15").int_at("number") == 1
+    expect office.cancel(1, "2027-03-15") == "204" and office.total() == 0
+  })
+}
+
+test "an order that's retried under its key is placed once, even if it has since been canceled" {
+  with_server(() => {
+    office = readme_county()
+    keyed = Office {
+      court: office.court,
+      client: office.client.with_header("idempotency-key", "a"),
+    }
+
+    for _ in 0..2 {
+      reply = keyed.order(400)
+      expect reply.status() == 201 and reply.body.trim() == first_order
+    }
+
+    expect office.cancel(1) == "204" and outcome(keyed.order(400)) == "409 already_done"
+    expect office.total() == 400
+  })
+}
+
+data OrderSheetRow is csv.Csv { week: Text, order: Int, area: Text, name: Text, summonses: Int }
+
+fn Office.order_sheet(self, number: Int, week: Str = next_week) -> List<Text> {
+  csv.decode<OrderSheetRow>(@get("weeks/{week}/orders/{number}/sheet.csv").body, ',').map(row => {
+    "{row.week}|{row.order}|{row.area}|{row.name}|{row.summonses}"
+  })
+}
+
+test "an order's sheet has its own summonses by code, whatever has changed since" {
+  with_server(() => {
+    office = readme_county()
+    expect office.set_area("02134", 10_000, 500, "=Allston") == 204
+    expect office.order(500).status() == 201 and office.request(next_week, 300) == 204
+    expect office.order(500).status() == 201 and office.set_area("south", 1, 0, "Southside") == 204
+    expect office.order_sheet(2) == [
+      "2027-03-08|2|02134|'=Allston|100",
+      "2027-03-08|2|north|North ann|300",
+      "2027-03-08|2|south|Southside|100",
+    ]
+
+    reply = office.get("{week_orders}/1/sheet.csv")
+    expect reply.header("content-type") == "text/csv; charset=utf-8"
+    expect reply.header("content-disposition").contains("summonses-2027-03-08-order-1.csv")
+    expect reply.body.starts_with("\u{feff}week,order,area,name,summonses\r\n")
+    expect office.get("{week_orders}/3/sheet.csv").status() == 404
+  })
+}
+
 // ## Imports
 // Other programs may write to the database, as when a court's old records are loaded.
 
@@ -1196,8 +1263,8 @@ fn set_up_court(name: Str) -> Customer {
   expect office.plan(weeks[0]).status() == 200
     and office.get("weeks/{weeks[0]}/plan.csv").status() == 200
 
-  // The first week gets two orders, and the second is left for the test to order.
-  for headcount in [50, 150] {
+  // The first week gets orders, and the second is left for the test to order.
+  for headcount in [50, 100, 150] {
     expect office.request(weeks[0], headcount) == 204
     expect office.order(office.total(weeks[0]), weeks[0]).status() == 201
   }
@@ -1212,6 +1279,8 @@ fn set_up_court(name: Str) -> Customer {
   expect office.record("{name}-gone", "2027-02-15", 100, 25) == 204
   expect office.delete("mailings/{name}-gone/2027-02-15") == 204
   expect office.delete("areas/{name}-gone") == 204
+  expect office.get("weeks/{weeks[0]}/orders/1/sheet.csv").status() == 200
+  expect office.cancel(3, weeks[0]) == "204"
   for list in ["areas", "mailings", "members", "weeks", "weeks/{weeks[0]}/orders"] {
     expect office.get("{list}?after={office.get("{list}?limit=1").text_at("next")}").status() == 200
   }

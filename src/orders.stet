@@ -1,12 +1,15 @@
-// Clerks order a week's plan for mailing.
+// Clerks order a week's plan for mailing, and may cancel it again.
+import csv
 import error
 import json { Json }
 import maps
 import sql { Row }
 import server/db { Page, Tx }
 import server/http { Created }
+import server/sheets
 import server/verbs { Verbs }
 import ./access { Clerk, Court, Member }
+import ./areas
 import ./calendar { Week }
 import ./courts { Paging }
 import ./forecasts
@@ -20,6 +23,9 @@ pub fn add_routes(edit router: http.Router<Text>) {
     group.change_then("POST /courts/:court/weeks/:week/orders", place, show_placed)
     group.query("GET /courts/:court/weeks/:week/orders", list)
   })
+
+  router.query("GET /courts/:court/weeks/:week/orders/:number/sheet.csv", download)
+  router.change("DELETE /courts/:court/weeks/:week/orders/:number", cancel)
 }
 
 // An order's summonses to one area, and how they've come back.
@@ -30,6 +36,8 @@ data Line is Json, Row {
   excused: Count = 0,
   qualified: Count = 0,
 }
+
+fn Line.returned(self) -> Int { @undeliverable + @disqualified + @excused + @qualified }
 
 data LineRow is Row { week: Week, number: Int, area: Text, line: Line }
 data OrderRow is Row { week: Week, number: Int, closed: Bool }
@@ -45,9 +53,9 @@ fn with_lines(edit tx: Tx, court: Court, order: OrderRow) -> Order {
     select * from {access.order_lines(court)}
     where week = {order.week} and number = {order.number} order by area
     """)
-  areas = Map.of(rows, row => (copy row.area, row.line))
-  total = Int(maps.sum(areas, line => line.summonses))
-  Order { number: order.number, closed: order.closed, total, areas }
+  lines = Map.of(rows, row => (copy row.area, row.line))
+  total = Int(maps.sum(lines, line => line.summonses))
+  Order { number: order.number, closed: order.closed, total, areas: lines }
 }
 
 fn find(edit tx: Tx, court: Court, week: Week, number: Int) -> Order? {
@@ -103,4 +111,29 @@ fn list(member: Member, edit tx: Tx, week: Week, paging: Paging) -> Page<Order> 
   rows = access.orders(member.court).where("week = {week}")
   page = tx.page<OrderRow>(rows, "number", paging.page())
   Page { items: page.items.map(order => with_lines(edit tx, member.court, order)), next: page.next }
+}
+
+fn download(member: Member, edit tx: Tx, week: Week, number: Int) -> http.Response {
+  order = error.found(find(edit tx, member.court, week, number))
+  known = tx.all<areas.Area>("select * from {access.areas(member.court)}")
+  names = Map.of(known, area => (copy area.code, copy area.name))
+
+  var sheet = csv.Writer.for_people(',')
+  sheet.write_row(["week", "order", "area", "name", "summonses"])
+  for code, line in order.areas {
+    name = names.get(code) else panic("an area that's in an order can't be removed")
+    sheet.write_row(["{week}", "{number}", code, name, "{line.summonses}"])
+  }
+
+  sheets.download("summonses-{week}-order-{number}.csv", sheet)
+}
+
+fn cancel(clerk: Clerk, edit tx: Tx, week: Week, number: Int) {
+  (orders, _) = access.orders_to_change(edit tx, clerk)
+  order = error.found(find(edit tx, clerk.court, week, number))
+  if order.closed or order.areas.any((_, line) => line.returned() > 0) {
+    fail error.conflict("the order is closed, or has returns", code: "has_returns")
+  }
+
+  tx.must_change("delete from {orders} where week = {week} and number = {number}")
 }
