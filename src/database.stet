@@ -292,30 +292,58 @@ pub Migrations is db.Schema {
       "stamp_orders_version",
       "alter table saved_plan add column orders_version bigint not null default 0",
     ),
+
+    // A closed order is history too, while an open one leaves the kept yields alone. The first
+    // update waits for whoever else is changing the court's orders, so the next sees what they've
+    // closed.
+    db.step(
+      "create_raise_order_versions",
+      """
+        create function raise_order_versions() returns trigger
+        language plpgsql set search_path from current as $$
+        declare
+          micros bigint := extract(epoch from now()) * 1000000;
+          closed_in bigint[];
+        begin
+          update court set orders_version = greatest(orders_version + 1, micros)
+          where id in (select court_id from changed);
+          if tg_table_name = 'mail_order' then
+            closed_in := array(select distinct court_id from changed where closed);
+          else
+            closed_in := array(
+              select distinct court_id from changed join mail_order using (court_id, week, number)
+              where closed);
+          end if;
+          update court set history_version = greatest(history_version + 1, micros)
+          where id = any(closed_in);
+          return null;
+        end $$
+        """,
+    ),
     db.step(
       "version_each_change_of_order",
       """
         create trigger added after insert on mail_order referencing new table as changed
-          for each statement execute function raise_version('orders_version');
+          for each statement execute function raise_order_versions();
         create trigger updated_from after update on mail_order referencing old table as changed
-          for each statement execute function raise_version('orders_version');
+          for each statement execute function raise_order_versions();
         create trigger updated_to after update on mail_order referencing new table as changed
-          for each statement execute function raise_version('orders_version');
+          for each statement execute function raise_order_versions();
         create trigger deleted after delete on mail_order referencing old table as changed
-          for each statement execute function raise_version('orders_version')
+          for each statement execute function raise_order_versions()
         """,
     ),
     db.step(
       "version_each_change_of_order_line",
       """
         create trigger added after insert on order_line referencing new table as changed
-          for each statement execute function raise_version('orders_version');
+          for each statement execute function raise_order_versions();
         create trigger updated_from after update on order_line referencing old table as changed
-          for each statement execute function raise_version('orders_version');
+          for each statement execute function raise_order_versions();
         create trigger updated_to after update on order_line referencing new table as changed
-          for each statement execute function raise_version('orders_version');
+          for each statement execute function raise_order_versions();
         create trigger deleted after delete on order_line referencing old table as changed
-          for each statement execute function raise_version('orders_version')
+          for each statement execute function raise_order_versions()
         """,
     ),
   ]

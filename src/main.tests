@@ -458,6 +458,11 @@ fn pass_the_night() {
   wait(15s)
 }
 
+fn pass_another_night() {
+  skip(day)
+  wait(15s)
+}
+
 // Only a saved plan can be older than the request for it.
 fn Office.is_saved(self, week: Str = next_week) -> Bool {
   wait(1s)
@@ -817,6 +822,180 @@ test "an order's sheet has its own summonses by code, whatever has changed since
   })
 }
 
+// ## An order's returns
+
+// Undeliverable, disqualified, excused and qualified.
+type Back = (Int, Int, Int, Int)
+
+fn returns_body(is_closed: Bool, returns: [(Str, Back)]) -> Text {
+  var by_code = json.object()
+  for (code, (undeliverable, disqualified, excused, qualified)) in returns {
+    counts = json.object()
+      .int("undeliverable", undeliverable)
+      .int("disqualified", disqualified)
+      .int("excused", excused)
+      .int("qualified", qualified)
+    by_code = by_code.object(code, counts)
+  }
+
+  json.object().put("closed", is_closed).object("areas", by_code).finish()
+}
+
+fn Office.report(
+  self,
+  number: Int,
+  returns: [(Str, Back)],
+  is_closed: Bool = false,
+  week: Str = next_week,
+) -> Int {
+  path = "{@court}/weeks/{week}/orders/{number}/returns"
+  @client.put(path, returns_body(is_closed, returns)).status()
+}
+
+fn low_returns() -> List<(Str, Back)> { [("north", (120, 30, 20, 30)), ("south", (10, 5, 5, 60))] }
+
+test "low returns call for a top-up, and count in the yields only while their order is closed" {
+  with_server(() => {
+    (office, other_week) = (readme_county(), "2027-03-15")
+    has_nights = each(true, false)
+    (yields, mailings) = (office.get("yields").body, office.get("mailings").body)
+    expect office.request(other_week, 150) == 204 and office.order(400).status() == 201
+    if has_nights { pass_the_night() }
+
+    expect office.report(1, low_returns()) == 204
+    expect office.summary() == "covered: north 300+41, south 100+13; 130/1 of 150/1"
+    expect office.sheet()
+      == ["2027-03-08|north|North ann|41|covered|", "2027-03-08|south|South ann|13|covered|"]
+    expect office.get("yields").body == yields
+    expect office.summary(other_week) == "covered: north 0+300, south 0+100; 0/1 of 150/1"
+    expect office.order(54).int_at("number") == 2
+    if has_nights { pass_another_night() }
+
+    expect office.report(1, low_returns(), is_closed: true) == 204
+    expect office.get("yields").json_at("areas")
+      == `[{"area":"north","mailed":400,"undeliverable":150,"disqualified":50,"excused":45,`
+        + `"qualified":55,"not_returned":100},`
+        + `{"area":"south","mailed":200,"undeliverable":20,"disqualified":10,"excused":15,`
+        + `"qualified":135,"not_returned":20}]`
+    expect office.get("mailings").body == mailings
+    expect office.summary() == "covered: north 341+126, south 113+42; 8353/80 of 12007/80"
+    expect office.summary(other_week).starts_with("covered: north 0+414, south 0+138;")
+    expect office.order_sheet(1)
+      == ["2027-03-08|1|north|North ann|300", "2027-03-08|1|south|South ann|100"]
+    if has_nights { pass_another_night() }
+
+    expect office.report(1, low_returns()) == 204
+    expect office.total() == 0 and office.total(other_week) == 400
+  })
+}
+
+test "returns stand for the summonses that will never come back too" {
+  with_server(() => {
+    office = open_office()
+    history = `{"area":"a","week":"2027-02-15","mailed":100,`
+      + `"undeliverable":20,"disqualified":10,"excused":10,"qualified":40}`
+    expect office.set_area("a", 5_000, 1_000) == 204 and office.send([history]).status() == 204
+    expect office.request(next_week, 40) == 204 and office.order(100).status() == 201
+
+    expect office.report(1, [("a", (20, 0, 0, 10))]) == 204
+    expect office.summary() == "covered: a 100+13; 174/5 of 40/1"
+    expect office.report(1, [("a", (60, 0, 0, 30))]) == 204
+    expect office.summary() == "covered: a 100+25; 30/1 of 40/1"
+  })
+}
+
+test "returns replace all of an order's last ones, even after its week has begun" {
+  with_server(() => {
+    office = readme_county()
+    expect office.order(400).status() == 201 and office.report(1, low_returns()) == 204
+    skip(day * 7)
+    expect office.report(1, [("south", (1, 2, 3, 94))], is_closed: true) == 204
+    expect office.get(week_orders).json_at("items.0")
+      == `{"number":1,"closed":true,"total":400,"areas":{`
+        + `"north":{"summonses":300,"undeliverable":0,"disqualified":0,"excused":0,"qualified":0},`
+        + `"south":{"summonses":100,"undeliverable":1,"disqualified":2,"excused":3,"qualified":94}}}`
+    expect office.get("yields").int_at("areas.1.qualified") == 169
+
+    expect office.report(1, [("south", (1, 2, 3, 4))], is_closed: true) == 204
+    expect office.get("yields").int_at("areas.1.qualified") == 79
+  })
+}
+
+test "one area's bad returns refuse them all, and the reply says which" {
+  with_server(() => {
+    office = readme_county()
+    expect office.order(400).status() == 201 and office.set_area("west", 1, 1) == 204
+    path = "{office.court}/{week_orders}/1/returns"
+    refused: List<(Str, Back)> = [
+      ("south", (101, 0, 0, 0)),
+      ("south", (25, 25, 25, 26)),
+      ("south", (-1, 0, 0, 0)),
+      ("east", (1, 0, 0, 0)),
+      ("west", (0, 0, 0, 0)),
+    ]
+    for bad in refused {
+      reply = office.client.put(path, returns_body(true, [("north", (1, 1, 1, 1)), bad]))
+      expect reply.status() == 400 and reply.contains(bad.0)
+    }
+
+    for body in [
+      `{"closed":true}`,
+      `{"areas":{}}`,
+      `{"closed":true,"areas":{"south":{"excused":1}}}`,
+    ] {
+      expect office.client.put(path, body).status() == 400
+    }
+
+    expect office.get(week_orders).json_at("items") == "[{first_order}]"
+    expect office.report(9, low_returns()) == 404
+  })
+}
+
+test "an order can't be canceled while it's closed or has a return of any kind" {
+  with_server(() => {
+    office = readme_county()
+    expect office.order(400).status() == 201
+    for back in [(1, 0, 0, 0), (0, 1, 0, 0), (0, 0, 1, 0), (0, 0, 0, 1)] {
+      expect office.report(1, [("south", back)]) == 204 and office.cancel(1) == "409 has_returns"
+    }
+
+    expect office.report(1, [], is_closed: true) == 204 and office.cancel(1) == "409 has_returns"
+    expect office.report(1, []) == 204 and office.cancel(1) == "204"
+  })
+}
+
+test "clerks change orders, any member reads them, and nobody else does either" {
+  with_server(() => {
+    court = readme_county().court
+    clerk = Office { court, client: hire(court, "cy", "clerk") }
+    scheduler = Office { court, client: hire(court, "di", "scheduler") }
+    outsider = Office { court, client: open_office("bo").client }
+    expect clerk.order(400).status() == 201 and scheduler.request(next_week, 300) == 204
+    for (office, read, change) in [(scheduler, 200, 403), (outsider, 404, 404)] {
+      expect office.get(week_orders).status() == read
+      expect office.get("{week_orders}/1/sheet.csv").status() == read
+      expect office.order(400).status() == change and office.report(1, low_returns()) == change
+      expect office.cancel(1) == "{change}"
+    }
+
+    expect clerk.report(1, []) == 204 and clerk.cancel(1) == "204"
+  })
+}
+
+test "an open order leaves the kept yields alone" {
+  with_server(() => {
+    office = readme_county()
+    expect office.get("yields").int_at("areas.0.excused") == 25
+
+    // This only shows once the history is read again.
+    bypass_triggers("update mailing set excused = 5")
+    expect office.order(400).status() == 201 and office.report(1, low_returns()) == 204
+    expect office.get("yields").int_at("areas.0.excused") == 25
+    expect office.report(1, [], is_closed: true) == 204
+    expect office.get("yields").int_at("areas.0.excused") == 5
+  })
+}
+
 // ## Imports
 // Other programs may write to the database, as when a court's old records are loaded.
 
@@ -1083,8 +1262,7 @@ fn PlainCourt.act(edit self, office: Office, action: Action) {
       @headcount = headcount
     }
     :night => {
-      skip(day)
-      wait(15s)
+      pass_another_night()
       expect office.is_saved(far_week)
     }
   }
@@ -1281,6 +1459,11 @@ fn set_up_court(name: Str) -> Customer {
   expect office.delete("areas/{name}-gone") == 204
   expect office.get("weeks/{weeks[0]}/orders/1/sheet.csv").status() == 200
   expect office.cancel(3, weeks[0]) == "204"
+  expect office.report(
+    2,
+    [("{name}-north", (1, 2, 3, 4)), ("{name}-south", (4, 3, 2, 1))],
+    week: weeks[0],
+  ) == 204
   for list in ["areas", "mailings", "members", "weeks", "weeks/{weeks[0]}/orders"] {
     expect office.get("{list}?after={office.get("{list}?limit=1").text_at("next")}").status() == 200
   }
@@ -1323,13 +1506,19 @@ test "nobody outside a court can tell what came of its mailings" {
     expect other.set_area("a", 9, 9) == 204 and other.request(next_week, 1) == 204
     _ = worlds.secretly(owner: office.client, outsiders: [other.client], () => {
       expect office.set_area("a", 9, 9) == 204 and office.request(next_week, 1) == 204
-      expect office.record("a", "2027-02-22", 9, 1) == 204
+      expect office.record("a", "2027-02-22", 9, 1) == 204 and office.order(9).status() == 201
+      expect office.report(1, [("a", (1, 1, 1, 1))], is_closed: true) == 204
       office.plan()
     })
 
     // The test can't make up these requests.
     intruder = Office { court: office.court, client: other.client }
     for path in ["mailings/a/2027-02-22", "areas/a"] { expect intruder.delete(path) == 404 }
+    expect intruder.order(0).status() == 404 and outcome(other.order(0)) == "409 nothing_to_mail"
+    for outsider in [intruder, other] {
+      expect outsider.report(1, []) == 404 and outsider.cancel(1) == "404"
+    }
+
     expect other.delete("mailings/a/2027-02-22") == 404
     expect other.delete("areas/a") == 204 and other.set_area("a", 9, 9) == 204
   })

@@ -1,4 +1,4 @@
-// Clerks order a week's plan for mailing, and may cancel it again.
+// Clerks order a week's plan for mailing, and then record its returns or cancel it.
 import csv
 import error
 import json { Json }
@@ -22,6 +22,10 @@ pub fn add_routes(edit router: http.Router<Text>) {
   router.with(http.Options { cpu: 2s }, group => {
     group.change_then("POST /courts/:court/weeks/:week/orders", place, show_placed)
     group.query("GET /courts/:court/weeks/:week/orders", list)
+  })
+
+  router.with(http.Options { max_body: 1 << 20 }, group => {
+    group.change("PUT /courts/:court/weeks/:week/orders/:number/returns", record_returns)
   })
 
   router.query("GET /courts/:court/weeks/:week/orders/:number/sheet.csv", download)
@@ -126,6 +130,43 @@ fn download(member: Member, edit tx: Tx, week: Week, number: Int) -> http.Respon
   }
 
   sheets.download("summonses-{week}-order-{number}.csv", sheet)
+}
+
+data Counts is Json { undeliverable: Count, disqualified: Count, excused: Count, qualified: Count }
+data Returns is Json { closed: Bool, areas: Map<Text, Counts> }
+
+// These replace all of the order's returns. If one area's are refused, none are saved.
+fn record_returns(clerk: Clerk, edit tx: Tx, week: Week, number: Int, returns: Returns) {
+  (orders, lines) = access.orders_to_change(edit tx, clerk)
+  order = error.found(find(edit tx, clerk.court, week, number))
+  for code, _ in returns.areas {
+    if not order.areas.has(code) { fail bad_area(code, "isn't in the order") }
+  }
+
+  var rows = List<LineRow>()
+  for code, before in order.areas {
+    line = with_returns(before.summonses, returns.areas.get(code))
+    if line.returned() > line.summonses { fail bad_area(code, "has more returns than summonses") }
+    rows.push(LineRow { week, number, area: code, line })
+  }
+
+  _ = tx.insert_all(lines, rows, on_conflict: """
+    (court_id, week, number, area) do update
+    set undeliverable = excluded.undeliverable, disqualified = excluded.disqualified,
+      excused = excluded.excused, qualified = excluded.qualified
+    """)
+  tx.must_change(
+    "update {orders} set closed = {returns.closed} where week = {week} and number = {number}"
+  )
+}
+
+fn with_returns(summonses: Count, counts: Counts?) -> Line {
+  Counts { undeliverable, disqualified, excused, qualified } = counts else return Line { summonses }
+  Line { summonses, undeliverable, disqualified, excused, qualified }
+}
+
+fn bad_area(code: Str, reason: error.Sentence) -> error.Error {
+  error.with_field(error.bad_request(reason), "areas.{code}")
 }
 
 fn cancel(clerk: Clerk, edit tx: Tx, week: Week, number: Int) {

@@ -1,4 +1,5 @@
 // Works out each area's yields from its court's whole history, and keeps them until that changes.
+// The history is its recorded mailings and its closed orders.
 import json { Json }
 import sql { Row }
 import server/cached
@@ -37,7 +38,15 @@ History is cached.Question<Court> {
         sum(disqualified)::bigint as disqualified, sum(excused)::bigint as excused,
         sum(qualified)::bigint as qualified,
         sum(mailed - undeliverable - disqualified - excused - qualified)::bigint as not_returned
-      from {access.mailings(court)} group by area order by area
+      from (
+        select area, mailed, undeliverable, disqualified, excused, qualified
+        from {access.mailings(court)}
+        union all
+        select area, summonses, undeliverable, disqualified, excused, qualified
+        from {access.order_lines(court)} join {access.orders(court)} using (week, number)
+        where closed
+      ) history
+      group by area order by area
       """)
   }
 }
