@@ -346,5 +346,36 @@ pub Migrations is db.Schema {
           for each statement execute function raise_order_versions()
         """,
     ),
+    db_rules.on_update(
+      "orders_version_never_falls",
+      "court",
+      "new.orders_version >= old.orders_version",
+    ),
+
+    // Addresses may be lowered afterward, so this is asked only of a new line. With the next rule,
+    // it also keeps an area's summonses for a week within what a count can be.
+    db_rules.on_insert(
+      "order_has_addresses",
+      "order_line",
+      """
+        (select sum(summonses) from order_line
+          where court_id = new.court_id and area = new.area and week = new.week)
+        <= (select eligible_addresses from area where court_id = new.court_id and code = new.area)
+        """,
+    ),
+    db_rules.on_update(
+      "order_is_a_record",
+      "order_line",
+      """
+        (new.court_id, new.week, new.number, new.area, new.summonses)
+          = (old.court_id, old.week, old.number, old.area, old.summonses)
+        """,
+    ),
+
+    // Truncating the orders truncates their lines, so this refuses that too.
+    db.step(
+      "never_truncate_order_line",
+      "create trigger never_truncated before truncate on order_line execute function refuse_truncate()",
+    ),
   ]
 }

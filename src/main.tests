@@ -591,6 +591,7 @@ test "a version can't be put back, which would revive an older plan" {
 
     expect bypass_server("update court set history_version = history_version - 1") fails _
     expect bypass_server("update court set areas_version = areas_version - 1") fails _
+    expect bypass_server("update court set orders_version = orders_version - 1") fails _
     expect office.total() == 334
   })
 }
@@ -1100,6 +1101,88 @@ test "an import may give a court as many areas as a clerk may, and no more" {
   })
 }
 
+fn is_order_imported(number: Int, area: Str, summonses: Int) -> Bool {
+  is_imported("""
+    with added as (insert into mail_order values (1, '2027-03-08', {number}, false))
+    insert into order_line values (1, '2027-03-08', {number}, {area}, {summonses}, 0, 0, 0, 0)
+    """)
+}
+
+test "an imported order keeps to its area's addresses, and uses up its number" {
+  with_server(() => {
+    office = readme_county()
+    expect office.order(400).status() == 201
+    for summonses in [-1, 0, 201, shares.max_people + 1] {
+      expect not is_order_imported(7, "south", summonses)
+    }
+
+    expect not is_order_imported(0, "south", 1) and not is_order_imported(7, "east", 1)
+    expect tasks.map_index(2, i => is_order_imported(6 + i, "south", 200)).count(it => it) == 1
+    expect office.summary() == "covered: north 300+0, south 300+0; 300/1 of 300/1"
+
+    expect is_order_imported(9, "north", 1) and office.cancel(9) == "204"
+    expect office.request(next_week, 301) == 204 and office.order(4).int_at("number") == 10
+  })
+}
+
+test "the database takes just the returns that the route takes, and no change to the summonses" {
+  with_server(() => {
+    office = readme_county()
+    expect office.order(400).status() == 201 and office.set_area("south", 10_000, 50) == 204
+    for n in [-1, 0, 97, 98, shares.max_people + 1] {
+      for back in [(n, 1, 1, 1), (1, n, 1, 1), (1, 1, n, 1), (1, 1, 1, n)] {
+        expect is_imported("""
+          update order_line set undeliverable = {back.0}, disqualified = {back.1},
+            excused = {back.2}, qualified = {back.3}
+          """)
+          == (office.report(1, [("south", back)]) == 204)
+      }
+    }
+
+    expect office.report(1, []) == 204 and office.set_area("west", 1, 900) == 204
+    expect not is_imported("update order_line set summonses = summonses - 1")
+    expect not is_imported("update order_line set area = 'west' where area = 'north'")
+    expect not is_imported("delete from request")
+    expect office.get(week_orders).json_at("items") == "[{first_order}]"
+  })
+}
+
+// The week's order 1 is closed, and its order 2 is open. Each write is followed by what its orders
+// are then expected to bring, and by another week's total. Those start at 8353/80 and 553.
+fn outside_order_writes() -> List<(sql.Statement, Text, Int)> {
+  [
+    ("update mail_order set closed = false", "150/1", 401),
+    ("update mail_order set closed = true", "90/1", 596),
+    ("delete from mail_order where number = 1", "20/1", 401),
+    ("delete from mail_order where number = 2", "90/1", 553),
+    ("delete from order_line where number = 1", "20/1", 401),
+    ("delete from order_line where number = 2", "90/1", 553),
+    ("update order_line set qualified = 75 where number = 1 and area = 'north'", "6161/40", 423),
+    ("update order_line set qualified = 13 where number = 2 and area = 'south'", "8691/80", 553),
+    ("insert into order_line values (1, '2027-03-08', 1, 'new', 9, 0, 0, 0, 9)", "9073/80", 550),
+  ]
+}
+
+test "every plan counts a change to an order that's made straight in the database" {
+  set_time_limit(5m)
+  with_server(() => {
+    (office, other_week) = (readme_county(), "2027-03-15")
+    expect office.request(other_week, 150) == 204
+    expect office.order(400).status() == 201 and office.report(1, low_returns()) == 204
+    expect office.order(54).status() == 201
+    expect office.report(1, low_returns(), is_closed: true) == 204
+    expect office.set_area("new", 100, 9) == 204
+    pass_the_night()
+    expect office.is_saved() and office.is_saved(other_week)
+
+    writes = outside_order_writes()
+    (write, from_orders, total) = writes[each(0..writes.size)]
+    bypass_server(write)
+    expect office.plan().text_at("plan.expected_from_orders") == from_orders
+    expect office.total(other_week) == total
+  })
+}
+
 // Empties a table and fills it again, in one transaction, and reads in between. Returns whether the
 // database allowed it.
 fn during_reload(empty: sql.Statement, fill: sql.Statement, read: concurrent fn()) -> Bool {
@@ -1174,6 +1257,59 @@ test "a transaction that leaves the rows as they were changes no plan, even whil
     (empty, fill, is_allowed) = ways[each(0..ways.size)]
     expect during_reload(empty, fill, () => { expect office.sheet() == sheet }) == is_allowed
     expect office.sheet() == sheet
+  })
+}
+
+// The same, for the tables of orders.
+fn order_reloads() -> List<(sql.Statement, sql.Statement, Bool)> {
+  lines: sql.Statement = "insert into order_line table old_line"
+  both: sql.Statement =
+    "with added as (insert into mail_order table old_order) insert into order_line table old_line"
+  [
+    ("delete from order_line", lines, true),
+    ("truncate order_line", lines, false),
+    ("delete from mail_order", both, true),
+    ("truncate mail_order cascade", both, false),
+  ]
+}
+
+test "nor does one that reloads the orders have their need ordered again" {
+  with_server(() => {
+    office = readme_county()
+    expect office.order(400).status() == 201
+    bypass_server("create table old_order as table mail_order")
+    bypass_server("create table old_line as table order_line")
+
+    ways = order_reloads()
+    (empty, fill, is_allowed) = ways[each(0..ways.size)]
+    expect during_reload(empty, fill, () => {
+      expect office.total() == 0 and outcome(office.order(400)) == "409 plan_changed"
+    }) == is_allowed
+
+    expect office.get(week_orders).json_at("items") == "[{first_order}]"
+  })
+}
+
+const older_rows: Sql = """
+  insert into court (name) values ('Superior');
+  insert into membership values (1, 1, 'clerk');
+  insert into area values (1, 'a', 'A', 9, 20);
+  insert into mailing values (1, 'a', '2027-02-15', 8, 1, 1, 2, 4);
+  insert into request values (1, '2027-03-08', 5);
+  insert into saved_plan select 1, '2027-03-08', history_version, areas_version, 5,
+    '\{"week":"2027-03-08","computed_at":"2027-03-01T02:00:00Z","plan":\{"headcount":5,
+      "status":"covered","total":10,"expected_qualified":"5/1","expected_qualified_rounded_down":5,
+      "limiting_areas":\{},"areas":\{"a":\{"name":"A","population":9,"eligible_addresses":20,
+      "yield":\{"qualified":4,"mailed":8},"summonses":10}}}}'
+  from court
+  """
+
+test "a database from before there were orders opens, and its saved plan is served and ordered" {
+  older = database.Migrations.steps[..27]
+  test_db.run(main, older, inserts: [older_rows], () => {
+    office = Office { court: "/courts/1", client: admin() }
+    expect office.is_saved() and office.summary() == "covered: a 0+10; 0/1 of 5/1"
+    expect office.order(10).status() == 201 and office.summary() == "covered: a 10+0; 5/1 of 5/1"
   })
 }
 
