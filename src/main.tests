@@ -1333,21 +1333,77 @@ type Action =
   | remove_mailing(Town, Bool)
   | request(Few)
   | night
+  | order
+  | report(Number, Bool, Town, Few, Few)
+  | cancel(Number)
 
+type Number = Int where 1 <= it <= 3
 type Actions = List<Action> where it.size <= 8
 
-data PlainArea { population: Int, addresses: Int, mailings: Map<Text, (Int, Int)> = Map() }
+// Its returns are `qualified`, and `others` of the three other kinds.
+data PlainSent { summonses: Int, qualified: Int = 0, others: Int = 0 }
+data PlainOrder { is_closed: Bool = false, lines: Map<Text, PlainSent> }
+data PlainArea { population: Int, addresses: Int, mailings: Map<Text, PlainSent> = Map() }
 
-fn PlainArea.qualified(self) -> Int { @mailings.values().sum(sent => sent.0) }
+// An area with its history, and its lines in the week's closed and open orders.
+data PlainView {
+  population: Int,
+  addresses: Int,
+  history: List<PlainSent>,
+  closed: List<PlainSent>,
+  open: List<PlainSent>,
+}
 
-fn PlainArea.mailed(self) -> Int { @mailings.values().sum(sent => sent.1) }
+fn PlainView.qualified(self) -> Int { @history.sum(sent => sent.qualified) }
 
-fn PlainArea.limit(self) -> Str {
-  if @mailings.is_empty() { return "no_history" }
+fn PlainView.mailed(self) -> Int { @history.sum(sent => sent.summonses) }
+
+fn PlainView.ordered(self) -> Int { (@closed + @open).sum(sent => sent.summonses) }
+
+fn PlainView.awaited(self, line: PlainSent) -> Int {
+  returned = @history.sum(sent => sent.qualified + sent.others)
+  if returned == 0 { return 0 }
+  var stood_for = 0
+  while stood_for * returned < (line.qualified + line.others) * @mailed() { stood_for += 1 }
+  if stood_for < line.summonses { line.summonses - stood_for } else { 0 }
+}
+
+// What one more summons brings, in parts of which `whole` make a juror.
+fn PlainView.worth(self, whole: Int) -> Int { @qualified() * whole / max(@mailed(), 1) }
+
+fn PlainView.from_orders(self, whole: Int) -> Int {
+  @closed.sum(line => line.qualified * whole)
+    + @open.sum(line => line.qualified * whole + @awaited(line) * @worth(whole))
+}
+
+fn PlainView.limit(self) -> Str {
+  if @history.is_empty() { return "no_history" }
   if @qualified() == 0 { "nobody_qualified" } else { "out_of_addresses" }
 }
 
-data PlainCourt { areas: Map<Text, PlainArea> = Map(), headcount: Int = 0 }
+data PlainCourt {
+  areas: Map<Text, PlainArea> = Map(),
+  headcount: Int = 0,
+  orders: Map<Int, PlainOrder> = Map(),
+  placed: Int = 0,
+}
+
+fn PlainCourt.lines(self, code: Str, is_closed: Bool) -> List<PlainSent> {
+  @orders.values()
+    .filter(order => order.is_closed == is_closed)
+    .filter_map(order => order.lines.get(code))
+}
+
+fn PlainCourt.view(self, code: Str) -> PlainView {
+  area = @areas[code]
+  PlainView {
+    population: area.population,
+    addresses: area.addresses,
+    history: area.mailings.values() + @lines(code, true),
+    closed: @lines(code, true),
+    open: @lines(code, false),
+  }
+}
 
 // It's still upcoming after every night of a test.
 const far_week: Str = "2027-04-05"
@@ -1372,7 +1428,8 @@ fn PlainCourt.act(edit self, office: Office, action: Action) {
         return
       }
 
-      expect status == if area.mailings.is_empty() { 204 } else { 409 }
+      is_unused = area.mailings.is_empty() and @view(town.code).ordered() == 0
+      expect status == if is_unused { 204 } else { 409 }
       if status == 204 { _ = @areas.swap_remove(town.code) }
     }
     :record(town, is_latest, qualified, silent) => {
@@ -1380,7 +1437,7 @@ fn PlainCourt.act(edit self, office: Office, action: Action) {
       status = office.record(town.code, past_week(is_latest), mailed, qualified)
       expect status == if @areas.has(town.code) { 204 } else { 400 }
       if edit @areas.get(town.code) is some(area) {
-        area.mailings[past_week(is_latest)] = (Int(qualified), mailed)
+        area.mailings[past_week(is_latest)] = PlainSent { summonses: mailed, qualified, others: 6 }
       }
     }
     :remove_mailing(town, is_latest) => {
@@ -1401,37 +1458,110 @@ fn PlainCourt.act(edit self, office: Office, action: Action) {
       pass_another_night()
       expect office.is_saved(far_week)
     }
+    :order => @order(office)
+    :report(number, is_closed, town, qualified, others) =>
+      @report(office, number, is_closed, town.code, qualified / 3, others / 3)
+    :cancel(number) => {
+      status = office.cancel(number, far_week)
+      order = @orders.get(number) else {
+        expect status == "404"
+        return
+      }
+
+      is_unused =
+        not order.is_closed and order.lines.all((_, line) => line.qualified + line.others == 0)
+      expect status == if is_unused { "204" } else { "409 has_returns" }
+      if is_unused { _ = @orders.swap_remove(number) }
+    }
   }
 }
 
-// Returns the counts, and the jurors that they bring, in parts of which `whole` make one.
-fn deal(areas: [PlainArea], headcount: Int, whole: Int) -> (List<Int>, Int) {
-  var counts = List.filled(areas.size, 0), brought = 0
-  while brought < headcount * whole {
-    open = List.filled_by(areas.size, i => i).filter(i => counts[i] < areas[i].addresses)
+fn PlainCourt.order(edit self, office: Office) {
+  top_up = @deal()
+  reply = office.order(top_up.counts.sum(), far_week)
+  if top_up.counts.sum() == 0 {
+    expect outcome(reply) == "409 nothing_to_mail"
+    return
+  }
+
+  var lines = Map<Text, PlainSent>()
+  for i, code in top_up.codes {
+    if top_up.counts[i] > 0 { lines[code] = PlainSent { summonses: top_up.counts[i] } }
+  }
+
+  @placed += 1
+  @orders[@placed] = PlainOrder { lines }
+  expect reply.int_at("number") == @placed
+  expect office.total(far_week) == 0  // The need has been met, or can't be.
+}
+
+// The other areas are left out, so they have no returns.
+fn PlainCourt.report(
+  edit self,
+  office: Office,
+  number: Int,
+  is_closed: Bool,
+  code: Str,
+  qualified: Int,
+  others: Int,
+) {
+  back = (others / 3, (others + 1) / 3, (others + 2) / 3, qualified)
+  status = office.report(number, [(code, back)], is_closed, far_week)
+  edit order = @orders.get(number) else {
+    expect status == 404
+    return
+  }
+
+  fits = order.lines.get(code) is some(line) and qualified + others <= line.summonses
+  expect status == if fits { 204 } else { 400 }
+  if not fits { return }
+
+  order.is_closed = is_closed
+  for key in order.lines.keys() {
+    order.lines[key] = PlainSent { summonses: order.lines[key].summonses }
+  }
+
+  order.lines[code].qualified = qualified
+  order.lines[code].others = others
+}
+
+// Jurors are counted in parts, of which `whole` make one.
+data PlainTopUp { codes: List<Text>, counts: List<Int>, from_orders: Int, brought: Int, whole: Int }
+
+fn PlainCourt.deal(self) -> PlainTopUp {
+  codes = @areas.keys().sorted()
+  areas = codes.map(code => @view(code))
+  var whole = 1
+  for area in areas { whole *= max(area.mailed(), 1) }
+
+  from_orders = areas.sum(area => area.from_orders(whole))
+  var counts = List.filled(areas.size, 0), brought = from_orders
+  while brought < @headcount * whole {
+    sent = List.filled_by(areas.size, i => areas[i].ordered() + counts[i])
+    open = List.filled_by(areas.size, i => i).filter(i => sent[i] < areas[i].addresses)
     if open.all(i => areas[i].qualified() == 0) { break }
 
     // Every population divides 12.
-    next = open.min_by(i => ((2 * counts[i] + 1) * 12 / areas[i].population, i)) else break
+    next = open.min_by(i => ((2 * sent[i] + 1) * 12 / areas[i].population, i)) else break
     counts[next] += 1
-    brought += areas[next].qualified() * whole / max(areas[next].mailed(), 1)
+    brought += areas[next].worth(whole)
   }
 
-  (counts, brought)
+  PlainTopUp { codes, counts, from_orders, brought, whole }
 }
 
-// Compares every field of the plan, and every cell of its sheet.
+fn in_lowest_terms(top: Int, bottom: Int) -> Text {
+  "{top / top.gcd(bottom)}/{bottom / top.gcd(bottom)}"
+}
+
+// Compares every field of the plan, and every cell of its sheet and of its orders' sheets.
 fn PlainCourt.expect_plan(self, office: Office) {
-  codes = @areas.keys().sorted()
-  areas = codes.map(code => copy @areas[code])
-  var whole = 1
-  for area in areas { whole *= max(area.mailed(), 1) }
-  (counts, brought) = deal(areas, @headcount, whole)
+  PlainTopUp { codes, counts, from_orders, brought, whole } = @deal()
   status = if brought >= @headcount * whole { "covered" } else { "short" }
 
   var lines = json.object(), limits = json.object(), sheet = List<Text>()
   for i, code in codes {
-    area = areas[i]
+    area = @view(code)
     var line = json.object()
       .text("name", "Town {code}")
       .int("population", area.population)
@@ -1441,43 +1571,47 @@ fn PlainCourt.expect_plan(self, office: Office) {
       line = line.object("yield", yield)
     }
 
-    lines = lines.object(code, line.int("ordered", 0).int("summonses", counts[i]))
+    lines = lines.object(code, line.int("ordered", area.ordered()).int("summonses", counts[i]))
     limit = if status == "short" { area.limit() } else { "" }
     if limit != "" { limits = limits.text(code, limit) }
     sheet.push("{far_week}|{code}|Town {code}|{counts[i]}|{status}|{limit}")
   }
 
-  common = brought.gcd(whole)
   plan = json.object()
     .int("headcount", @headcount)
     .text("status", status)
     .int("total", counts.sum())
-    .text("expected_from_orders", "0/1")
-    .text("expected_qualified", "{brought / common}/{whole / common}")
+    .text("expected_from_orders", in_lowest_terms(from_orders, whole))
+    .text("expected_qualified", in_lowest_terms(brought, whole))
     .int("expected_qualified_rounded_down", brought / whole)
     .object("limiting_areas", limits)
     .object("areas", lines)
   expect office.plan(far_week).json_at("plan") == plan.finish()
   expect office.sheet(far_week) == sheet
+  for number, order in @orders {
+    expect office.order_sheet(number, far_week)
+      == order.lines.map((code, line) => "{far_week}|{number}|{code}|Town {code}|{line.summonses}")
+  }
 }
 
-test "after any changes, the plan and its sheet agree with a plain model" (actions: Actions) {
-  set_time_limit(5m)
+// These leave a saved plan and kept yields, which the other actions can make stale.
+fn opening() -> List<Action> {
+  [
+    :set_area(:second, 2, 12),
+    :set_area(:first, 2, 9),
+    :record(:first, false, 5, 0),
+    :record(:first, true, 3, 1),
+    :record(:second, true, 7, 2),
+    :request(4),
+    :night,
+  ]
+}
+
+fn follow_model(first: [Action], actions: [Action]) {
   with_server(() => {
     office = open_office()
     var court = PlainCourt {}
-
-    // These leave a saved plan and kept yields, which the other actions can make stale.
-    opening: List<Action> = [
-      :set_area(:second, 2, 12),
-      :set_area(:first, 2, 9),
-      :record(:first, false, 5, 0),
-      :record(:first, true, 3, 1),
-      :record(:second, true, 7, 2),
-      :request(4),
-      :night,
-    ]
-    for action in opening { court.act(office, action) }
+    for action in first { court.act(office, action) }
     court.expect_plan(office)
 
     for action in actions {
@@ -1485,6 +1619,17 @@ test "after any changes, the plan and its sheet agree with a plain model" (actio
       court.expect_plan(office)
     }
   })
+}
+
+test "after any changes, the plan and its sheet agree with a plain model" (actions: Actions) {
+  set_time_limit(5m)
+  follow_model(opening(), actions)
+}
+
+test "so do they in a week that has orders" (actions: Actions) {
+  set_time_limit(5m)
+  ordering: List<Action> = [:order, :report(1, false, :second, 3, 9), :request(6), :order, :night]
+  follow_model(opening() + ordering, actions)
 }
 
 // ## Races and failures
@@ -1519,6 +1664,64 @@ test "whatever fails, a plan follows the history that was saved" {
     is_recorded = office.get("mailings").int_at("items.size") == 3
     expect is_recorded or reply.end is not :status(204)
     expect office.total() == if is_recorded { 267 } else { 400 }
+  })
+}
+
+test "whatever fails, an order is placed whole or not at all, and trying again doesn't double it" {
+  set_time_limit(5m)
+  with_server(() => {
+    office = readme_county()
+    reply = simulate(() => office.order(400))
+    is_placed = office.get(week_orders).int_at("items.size") == 1
+    expect is_placed or reply.end is not :status(201)
+    expect outcome(office.order(400)) == if is_placed { "409 plan_changed" } else { "201" }
+    expect office.get(week_orders).json_at("items") == "[{first_order}]" and office.total() == 0
+  })
+}
+
+// Starts the second call a little before or after the first, and returns what each got.
+fn overlap(first: concurrent fn() -> Text, second: concurrent fn() -> Text) -> (Text, Text) {
+  lead = each(-2, 0, 2, 4, 6, 8, 10)
+  tasks.all(
+    () => {
+      wait(10ms * max(-lead, 0))
+      first()
+    },
+    () => {
+      wait(10ms * max(lead, 0))
+      second()
+    },
+  )
+}
+
+test "a week isn't both ordered and withdrawn" {
+  with_server(() => {
+    office = readme_county()
+    outcomes = overlap(
+      () => outcome(office.order(400)),
+      () => outcome(office.client.delete("{office.court}/weeks/{next_week}")),
+    )
+    expect outcomes is ("201", "409 has_orders") | ("404", "204")
+  })
+}
+
+test "an order that races a loss of addresses is either first or refused" {
+  with_server(() => {
+    office = readme_county()
+    outcomes =
+      overlap(() => outcome(office.order(400)), () => "{office.set_area("north", 30_000, 0)}")
+    expect outcomes is ("201" | "409 plan_changed", "204")
+    expect office.total() == if outcomes.0 == "201" { 0 } else { 200 }
+  })
+}
+
+test "returns that were accepted are never lost to a cancellation" {
+  with_server(() => {
+    office = readme_county()
+    expect office.order(400).status() == 201
+    outcomes = overlap(() => "{office.report(1, low_returns())}", () => office.cancel(1))
+    expect outcomes is ("204", "409 has_returns") | ("404", "204")
+    expect office.total() == if outcomes.0 == "204" { 54 } else { 400 }
   })
 }
 
