@@ -1,9 +1,10 @@
 #!/usr/bin/env python3
 """Runs two copies of the built server on one database, with a court of the largest size, and checks
-its plans with Python's own fractions."""
+its plans and orders with Python's own fractions."""
 import csv
 import io
 import json
+import math
 import os
 import random
 import subprocess
@@ -16,7 +17,8 @@ from datetime import datetime, timedelta, timezone
 from fractions import Fraction
 
 ADMIN = "the-admin-token-of-this-test"
-AREAS, MOST, HISTORY_WEEKS, BATCH = 1000, 100_000_000, 260, 6500
+AREAS, MOST, HISTORY_WEEKS, BATCH = 1000, 100_000_000, 260, 5000
+KINDS = ("undeliverable", "disqualified", "excused", "qualified")
 PORTS = [int(os.environ["PORT"]), int(os.environ["PORT"]) + 1]
 TODAY = datetime.now(timezone.utc).date()
 sys.set_int_max_str_digits(0)
@@ -59,7 +61,8 @@ class Court:
         self.token = call(ADMIN, "POST", f"/accounts/{account}/token")["token"]
         self.path = f"/courts/{call(ADMIN, 'POST', '/courts', {'name': 'Largest'})['id']}"
         call(ADMIN, "PUT", f"{self.path}/members/{account}", {"duty": "administrator"})
-        self.areas, self.mailed, self.qualified = {}, {}, {}
+        self.areas, self.mailed, self.returned, self.qualified = {}, {}, {}, {}
+        self.orders = []
 
     def call(self, method, path, body=None, copy=0):
         return call(self.token, method, f"{self.path}/{path}", body, copy)
@@ -68,15 +71,62 @@ class Court:
         body = {"name": "é" * 100, "population": population, "eligible_addresses": addresses}
         self.call("PUT", f"areas/{code}", body)
         self.areas[code] = (population, addresses)
-        self.mailed[code] = self.qualified[code] = 0
+        self.mailed[code] = self.returned[code] = self.qualified[code] = 0
 
     def new_mailing(self, code, offset):
         mailed = rng.randint(MOST // 2, MOST)
         qualified = rng.randint(0, mailed // 2)
         self.mailed[code] += mailed
+        self.returned[code] += 6_000_000 + qualified
         self.qualified[code] += qualified
         return {"area": code, "week": week(offset), "mailed": mailed, "undeliverable": 1_000_000,
                 "disqualified": 2_000_000, "excused": 3_000_000, "qualified": qualified}
+
+    def outlook(self, code):
+        """Returns what's ordered for the area, the jurors expected from that, and its yield."""
+        mailed, returned, qualified = self.mailed[code], self.returned[code], self.qualified[code]
+        lines = [(order["closed"], order["areas"][code]) for order in self.orders if code in order["areas"]]
+        for closed, line in lines:
+            if closed:
+                mailed += line["summonses"]
+                returned += sum(line[kind] for kind in KINDS)
+                qualified += line["qualified"]
+        awaited = sum(
+            max(0, line["summonses"] - math.ceil(sum(line[kind] for kind in KINDS) * Fraction(mailed, returned)))
+            for closed, line in lines if not closed)
+        rate = Fraction(qualified, mailed)
+        jurors = sum(line["qualified"] for _, line in lines) + awaited * rate
+        return sum(line["summonses"] for _, line in lines), jurors, rate
+
+    def order(self, counts):
+        """Eight clerks order the plan at once, through both copies, and just one of them may."""
+        def attempt(i):
+            try:
+                return self.call("POST", f"weeks/{week(2)}/orders", {"total": sum(counts.values())}, i % 2)
+            except AssertionError as refusal:
+                assert "plan_changed" in str(refusal), refusal
+
+        began = time.monotonic()
+        with ThreadPoolExecutor(8) as pool:
+            placed = [order for order in pool.map(attempt, range(8)) if order]
+        print(f"eight tries at an order took {time.monotonic() - began:.2f} s")
+        lines = {code: {"summonses": n, **dict.fromkeys(KINDS, 0)} for code, n in counts.items() if n}
+        number = len(self.orders) + 1
+        self.orders.append({"number": number, "closed": False, "total": sum(counts.values()), "areas": lines})
+        assert placed == self.orders[-1:]
+
+        sheet = csv.DictReader(io.StringIO(self.call("GET", f"weeks/{week(2)}/orders/{number}/sheet.csv")))
+        assert [(row["area"], int(row["summonses"])) for row in sheet] == sorted((c, counts[c]) for c in lines)
+
+    def record_returns(self, order, closed):
+        order["closed"] = closed
+        for line in order["areas"].values():
+            line.update({kind: rng.randint(0, line["summonses"] // 8) for kind in KINDS[:3]})
+            line["qualified"] = rng.randint(0, line["summonses"] // 50)
+        returns = {code: {kind: line[kind] for kind in KINDS} for code, line in order["areas"].items()}
+        began = time.monotonic()
+        self.call("PUT", f"weeks/{week(2)}/orders/{order['number']}/returns", {"closed": closed, "areas": returns})
+        print(f"returns for {len(returns)} areas took {time.monotonic() - began:.2f} s")
 
     def check_plan(self, headcount, status, copy=0):
         self.call("PUT", f"weeks/{week(2)}", {"headcount": headcount})
@@ -84,17 +134,22 @@ class Court:
         plan = self.call("GET", f"weeks/{week(2)}/plan", copy=copy)["plan"]
         print(f"a plan for {headcount} took {time.monotonic() - began:.2f} s")
         counts = {code: line["summonses"] for code, line in plan["areas"].items()}
-        expected = sum(n * Fraction(self.qualified[c], self.mailed[c]) for c, n in counts.items())
+        outlooks = {code: self.outlook(code) for code in self.areas}
+        from_orders = sum(jurors for _, jurors, _ in outlooks.values())
+        expected = from_orders + sum(counts[code] * rate for code, (_, _, rate) in outlooks.items())
+        sent = {code: ordered + counts[code] for code, (ordered, _, _) in outlooks.items()}
 
         assert counts.keys() == self.areas.keys() and sum(counts.values()) == plan["total"]
-        assert all(0 <= counts[code] <= addresses for code, (_, addresses) in self.areas.items())
+        assert all(0 <= counts[code] <= sent[code] <= addresses for code, (_, addresses) in self.areas.items())
+        assert all(line["ordered"] == outlooks[code][0] for code, line in plan["areas"].items())
+        assert plan["expected_from_orders"] == f"{from_orders.numerator}/{from_orders.denominator}"
         assert plan["expected_qualified"] == f"{expected.numerator}/{expected.denominator}"
         assert plan["expected_qualified_rounded_down"] == expected.__floor__()
         assert plan["status"] == status
         if status == "covered":
             assert headcount <= expected < headcount + 1 and not plan["limiting_areas"]
-            highest = max(Fraction(2 * counts[c] - 1, p) for c, (p, _) in self.areas.items())
-            assert all(counts[c] == addresses or Fraction(2 * counts[c] + 1, p) >= highest
+            highest = max(Fraction(2 * sent[c] - 1, p) for c, (p, _) in self.areas.items())
+            assert all(sent[c] == addresses or Fraction(2 * sent[c] + 1, p) >= highest
                        for c, (p, addresses) in self.areas.items())
         else:
             assert expected < headcount
@@ -102,12 +157,13 @@ class Court:
 
         sheet = csv.DictReader(io.StringIO(self.call("GET", f"weeks/{week(2)}/plan.csv", copy=copy)))
         assert {row["area"]: int(row["summonses"]) for row in sheet} == counts
+        return counts
 
 
 def scene():
     court = Court()
     for i in range(AREAS):
-        court.add_area(f"{i:05}", rng.randint(1, MOST), MOST if i == 0 else rng.randint(0, 200_000))
+        court.add_area(f"{i:040}", rng.randint(1, MOST), MOST if i == 0 else rng.randint(0, 200_000))
     history = [court.new_mailing(code, -n) for code in court.areas for n in range(1, HISTORY_WEEKS + 1)]
     for at in range(0, len(history), BATCH):
         court.call("POST", "mailings", {"mailings": history[at:at + BATCH]})
@@ -127,6 +183,22 @@ def scene():
         list(pool.map(record, enumerate(burst)))
     for copy in (0, 1):
         court.check_plan(20_000_000, "covered", copy)
+
+    # The first order goes to every area. Its returns are low, so it's topped up.
+    court.order(court.check_plan(20_000_000, "covered"))
+    assert len(court.orders[0]["areas"]) == AREAS
+    assert not any(court.check_plan(20_000_000, "covered", 1).values())
+    for closed in (False, True):
+        court.record_returns(court.orders[0], closed)
+        top_up = court.check_plan(20_000_000, "covered", 1)
+    court.order(top_up)
+    court.record_returns(court.orders[1], False)
+    court.order(court.check_plan(MOST, "short"))
+    assert not any(court.check_plan(MOST, "short", 1).values())
+
+    court.call("DELETE", f"weeks/{week(2)}/orders/{court.orders.pop()['number']}")
+    assert any(court.check_plan(MOST, "short", 1).values())
+    assert court.call("GET", f"weeks/{week(2)}/orders")["items"] == court.orders
 
 
 servers = []
