@@ -151,3 +151,35 @@ pub proof fn nobody_brings_none(outlooks: [Outlook], counts: [Int], n: Int) {
 
   if n > 0 { nobody_brings_none(outlooks, counts, n - 1) }
 }
+
+// Whether `after` is `before` once `count` more summonses have been ordered, and none has come
+// back. Where the yield is zero, they needn't be awaited.
+pub spec fn is_after_ordering(before: Outlook, count: Int, after: Outlook) -> Bool {
+  after.yield == before.yield
+    and after.qualified == before.qualified
+    and (after.awaited == before.awaited + count or before.yield.qualified == 0)
+}
+
+// Summonses are expected to bring as many jurors once they're ordered as they were in the plan.
+pub proof fn ordering_changes_no_expectation(
+  before: [Outlook],
+  counts: [Int],
+  after: [Outlook],
+  nobody: [Int],
+  n: Int,
+) {
+  require 0 <= n <= before.size,
+    counts.size == before.size,
+    after.size == before.size,
+    nobody.size == before.size
+  require every i in 0..n {
+    nobody[i] == 0 and is_after_ordering(before[i], counts[i], after[i])
+  }
+
+  claim numerator(after, nobody, n) == numerator(before, counts, n)
+  claim denominator(after, n) == denominator(before, n)
+
+  if n > 0 {
+    ordering_changes_no_expectation(before, counts, after, nobody, n - 1)
+  }
+}

@@ -76,6 +76,21 @@ data Placed is Json { week: Week, number: Int }
 // The plan is read in the transaction that orders it. So of two clerks who saw the same need, the
 // second finds that it has been met.
 fn place(clerk: Clerk, edit tx: Tx, week: Week, seen: Seen) -> http.Noted<db.NoNote, Placed> {
+  // An order is saved only if it's the week's current plan, and that has the total that was seen.
+  claim if succeeds {
+    Tx.insert_all<access.OrderLines, sql.OneOwner, LineRow> called
+  }
+
+  claim before Tx.insert_all<access.OrderLines, sql.OneOwner, LineRow>(_, _, items, _) {
+    any forecasts.current(_, whose, when) returned forecast {
+      identical(whose, clerk.court)
+        and when == week
+        and forecast.plan.total == seen.total
+        and items.sum(row => row.line.summonses) == seen.total
+        and every row in items { row.week == week and is_from(row, forecast.plan) }
+    }
+  }
+
   headcounts.refuse_if_begun(week)
   (orders, lines) = access.orders_to_change(edit tx, clerk)
   top_up = forecasts.current(edit tx, clerk.court, week).plan
@@ -94,9 +109,26 @@ fn place(clerk: Clerk, edit tx: Tx, week: Week, seen: Seen) -> http.Noted<db.NoN
   http.Noted { note: (), reply: Placed { week, number } }
 }
 
+// Whether the row has its area's summonses in the plan, which stay within its addresses.
+spec fn is_from(row: LineRow, top_up: Plan) -> Bool {
+  top_up.areas.get(row.area) is some(line)
+    and 0 < row.line.summonses == line.summonses
+    and line.ordered + row.line.summonses <= line.eligible_addresses
+}
+
 fn lines_to_mail(top_up: Plan, week: Week, number: Int) -> List<LineRow> {
+  claim every row in result {
+    row.week == week and row.number == number and is_from(row, top_up)
+  }
+
+  claim result.sum(row => row.line.summonses) == top_up.total
+
   var rows = List<LineRow>()
-  for code, line in top_up.areas {
+  for i in 0..top_up.areas.size {
+    invariant rows.sum(row => row.line.summonses)
+      == top_up.areas.values()[..i].sum(line => line.summonses)
+
+    (code, line) = (top_up.areas.key_at(i), top_up.areas.value_at(i))
     if line.summonses > 0 {
       rows.push(LineRow { week, number, area: code, line: Line { summonses: line.summonses } })
     }

@@ -25,6 +25,11 @@ fn awaited(sent: Sent, history: History) -> Count {
   // A summons that has come back is never awaited too.
   claim result + sent.returned <= sent.summonses
 
+  // A new order is counted on in full, or its need would be ordered again.
+  claim if not sent.is_closed and sent.returned == 0 and history.returned > 0 {
+    result == sent.summonses
+  }
+
   if sent.is_closed or history.returned == 0 { return 0 }
   stood_for = (i128(sent.returned) * history.mailed + history.returned - 1) / history.returned
   Int(max(sent.summonses - stood_for, 0))
