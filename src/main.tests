@@ -947,6 +947,12 @@ test "one area's bad returns refuse them all, and the reply says which" {
       expect office.client.put(path, body).status() == 400
     }
 
+    twice = returns_body(false, low_returns()).replace("north", "south").replace("120", "1")
+    expect office.client.put(path, twice).status() == 400
+    for code in ["", "\u{0}\n", "x".repeat(100_000)] {
+      expect office.report(1, [(code, (0, 0, 0, 0))]) == 400
+    }
+
     expect office.get(week_orders).json_at("items") == "[{first_order}]"
     expect office.report(9, low_returns()) == 404
   })
