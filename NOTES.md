@@ -49,11 +49,13 @@
 - Ordering for a week that has begun is `week_begun`, even if it has no headcount. Listing the orders
   of a week with no headcount is 404.
 - An order's returns have to give `closed`, `areas`, and all four kinds for each area that they name.
+- An order that's retried under its `idempotency-key` is shown as it now is, or is 409 `already_done`
+  if it has been canceled.
 - A saved plan that's out of date is worked out again when it's asked for, with no wait for the night.
 - The nightly pass refreshes every week that hasn't begun, and logs each short one. If the server was
   down at its hour, it runs at the next start.
 - Another program has to empty the mailings, areas, headcounts or orders by `delete`. `truncate` is
-  refused.
+  refused. It can't add or reload an order's line that's past its area's addresses as they are now.
 - An area with recorded mailings can't be removed. If it's in an order too, the reason given is
   `has_orders`. To stop mailing it, set its addresses to zero.
 - An area's code has up to 40 ASCII letters, digits, `-` and `_`, and doesn't begin with `-`. Its
