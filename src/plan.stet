@@ -148,6 +148,9 @@ pub fn make(areas: Map<Text, Area>, headcount: Headcount) -> Plan {
   expected = expectation.expected_jurors(outlooks, counts)
   is_covered = expected.is_at_least(headcount)
   lines = lines_for(areas, counts)
+
+  // The lines have just those counts, so what's known of the counts is known of the plan.
+  prove lines.values().map(line => line.summonses) == counts
   Plan {
     headcount,
     status: if is_covered { :covered } else { :short },
