@@ -1,21 +1,20 @@
 # Notes
 
 ## Open questions
-- **Is the total enough to show that a clerk saw the plan?** It's all that an order sends. If the
-  areas' counts have moved but their total hasn't, the order has the new counts. The alternative is
-  to send each area's count.
-- **May an order be canceled once its week has begun?** Yes, if it's open and has no returns, since
-  the ticket gives no other refusal. It can't then be ordered again.
-- **Which name does an order's sheet give an area that has been renamed?** Today's. Only the
-  summonses are kept as a record.
+- **What if a full bundle would take an area past its eligible addresses?** The ticket on bundles
+  doesn't say, and rule 3 forbids it. So that area is sent all the addresses that it has left for the
+  week, and its last bundle is a part one. The alternative is to leave that area at the plan's count,
+  or to refuse the order.
 
 ## Rules that must always hold
 1. A week's orders and top-up together are expected to bring the jurors that the court asked for, by
    exact fractions, or its plan says that it's short and names the areas that limit it.
 2. A plan's counts for its areas add up exactly to its total, and so do an order's.
-3. No plan or order takes an area's summonses for the week past its eligible addresses.
+3. No plan or order takes an area's summonses for the week past its eligible addresses, even to fill
+   a bundle.
 4. Areas are summoned in proportion to their populations, running on from what's ordered, and no
-   more people than the week needs.
+   more people than the week needs. The only exception is the extra summonses that fill an order's
+   bundles.
 5. Once new returns are recorded, nobody is given a plan from the older history. The same goes for a
    changed area or headcount, for an order, its returns or its cancellation, and for a change that's
    made straight in the database.
@@ -25,6 +24,9 @@
 8. The same need is never ordered twice, even by two clerks at once.
 9. An order's summonses never change, and its number is never used again in its week, even if the
    headcount is withdrawn and entered again.
+10. An order in bundles never gives an area fewer summonses than the plan did, nor a whole bundle
+    more.
+11. Every later plan counts those extra summonses as ordered.
 
 ## Other rules
 - An area's history is its recorded mailings and its closed orders. All count equally toward its
@@ -46,6 +48,12 @@
   short, and has none to name.
 - A plan isn't a record of what was mailed. Even a past week's follows today's history and areas, and
   none is frozen at a cutoff.
+- Only the plan's total is compared when it's ordered. If the areas' counts have moved but their
+  total hasn't, the order is made from the new counts.
+- A `bundle` of `null` is 400, like anything else that isn't a whole number from 1 to 1,000.
+- An open order with no returns can be canceled after its week has begun. It can't then be ordered
+  again.
+- An order's sheet gives each area's name as it is today. Only the summonses are kept as a record.
 - Ordering for a week that has begun is `week_begun`, even if it has no headcount. Listing the orders
   of a week with no headcount is 404.
 - An order's returns have to give `closed`, `areas`, and all four kinds for each area that they name.
