@@ -69,14 +69,18 @@ fn find(edit tx: Tx, court: Court, week: Week, number: Int) -> Order? {
   with_lines(edit tx, court, order)
 }
 
-// The total of the plan that the clerk has seen.
-data Seen is Json { total: Int }
+// How many summonses the print shop packs together.
+type Bundle = Int where 1 <= it <= 1_000
+
+// `total` is that of the plan that the clerk has seen, before it's rounded up to bundles.
+data NewOrder is Json { total: Int, bundle: Bundle = 1 }
 data Placed is Json { week: Week, number: Int }
 
 // The plan is read in the transaction that orders it. So of two clerks who saw the same need, the
 // second finds that it has been met.
-fn place(clerk: Clerk, edit tx: Tx, week: Week, seen: Seen) -> http.Noted<db.NoNote, Placed> {
-  // An order is saved only if it's the week's current plan, and that has the total that was seen.
+fn place(clerk: Clerk, edit tx: Tx, week: Week, new: NewOrder) -> http.Noted<db.NoNote, Placed> {
+  // An order is saved only if it's the week's current plan in the bundles that were asked for, and
+  // that plan has the total that was seen.
   claim if succeeds {
     Tx.insert_all<access.OrderLines, sql.OneOwner, LineRow> called
   }
@@ -85,16 +89,17 @@ fn place(clerk: Clerk, edit tx: Tx, week: Week, seen: Seen) -> http.Noted<db.NoN
     any forecasts.current(_, whose, when) returned forecast {
       identical(whose, clerk.court)
         and when == week
-        and forecast.plan.total == seen.total
-        and items.sum(row => row.line.summonses) == seen.total
-        and every row in items { row.week == week and is_from(row, forecast.plan) }
+        and forecast.plan.total == new.total
+        and (new.bundle > 1 or items.sum(row => row.line.summonses) == new.total)
+        and has_each_area_once(items, forecast.plan)
+        and every row in items { row.week == week and is_from(row, forecast.plan, new.bundle) }
     }
   }
 
   headcounts.refuse_if_begun(week)
   (orders, lines) = access.orders_to_change(edit tx, clerk)
   top_up = forecasts.current(edit tx, clerk.court, week).plan
-  if top_up.total != seen.total {
+  if top_up.total != new.total {
     fail error.conflict("that isn't the plan's total", code: "plan_changed")
   }
 
@@ -105,32 +110,47 @@ fn place(clerk: Clerk, edit tx: Tx, week: Week, seen: Seen) -> http.Noted<db.NoN
   last = tx.one<Int>("select number from {access.last_orders(clerk.court)} where week = {week}")
   number = (last else 0) + 1
   tx.insert(orders, OrderRow { week, number, closed: false })
-  _ = tx.insert_all(lines, lines_to_mail(top_up, week, number))
+  _ = tx.insert_all(lines, lines_to_mail(top_up, new.bundle, week, number))
   http.Noted { note: (), reply: Placed { week, number } }
 }
 
-// Whether the row has its area's summonses in the plan, which stay within its addresses.
-spec fn is_from(row: LineRow, top_up: Plan) -> Bool {
-  top_up.areas.get(row.area) is some(line)
-    and 0 < row.line.summonses == line.summonses
-    and line.ordered + row.line.summonses <= line.eligible_addresses
+// Whether each area that the plan sends anything has one row, and no other has any.
+spec fn has_each_area_once(rows: [LineRow], top_up: Plan) -> Bool {
+  every code, line in top_up.areas {
+    rows.count(row => row.area == code) == if line.summonses > 0 { 1 } else { 0 }
+  }
 }
 
-fn lines_to_mail(top_up: Plan, week: Week, number: Int) -> List<LineRow> {
+// Whether the row has its area's summonses in the plan, rounded up as far as its addresses allow.
+spec fn is_from(row: LineRow, top_up: Plan, bundle: Bundle) -> Bool {
+  sent = row.line.summonses
+  line = top_up.areas.get(row.area) else return false
+
+  sent == min(line.summonses.ceil_div(bundle) * bundle, line.eligible_addresses - line.ordered)
+    // The court gets every summons that it needs, pays for no spare bundle, and mails nobody twice.
+    and 0 < line.summonses <= sent < line.summonses + bundle
+    and line.ordered + sent <= line.eligible_addresses
+}
+
+fn lines_to_mail(top_up: Plan, bundle: Bundle, week: Week, number: Int) -> List<LineRow> {
   claim every row in result {
-    row.week == week and row.number == number and is_from(row, top_up)
+    row.week == week and row.number == number and is_from(row, top_up, bundle)
   }
 
-  claim result.sum(row => row.line.summonses) == top_up.total
+  claim has_each_area_once(result, top_up)
+  claim bundle > 1 or result.sum(row => row.line.summonses) == top_up.total
 
   var rows = List<LineRow>()
   for i in 0..top_up.areas.size {
-    invariant rows.sum(row => row.line.summonses)
-      == top_up.areas.values()[..i].sum(line => line.summonses)
+    invariant bundle > 1
+      or rows.sum(row => row.line.summonses)
+        == top_up.areas.values()[..i].sum(line => line.summonses)
 
     (code, line) = (top_up.areas.key_at(i), top_up.areas.value_at(i))
     if line.summonses > 0 {
-      rows.push(LineRow { week, number, area: code, line: Line { summonses: line.summonses } })
+      // An area that runs out of addresses is left with a part bundle.
+      summonses = min(line.summonses.round_up(bundle), line.room())
+      rows.push(LineRow { week, number, area: code, line: Line { summonses } })
     }
   }
 

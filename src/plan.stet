@@ -25,7 +25,8 @@ pub data Line {
   summonses: Int,
 }
 
-spec fn Line.room(self) -> Int { max(@eligible_addresses - @ordered, 0) }
+// How many more summonses the area can be sent this week.
+pub fn Line.room(self) -> Int { max(@eligible_addresses - @ordered, 0) }
 
 pub type Status = covered | short
 
