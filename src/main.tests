@@ -1497,9 +1497,11 @@ type Action =
   | request(Few)
   | night
   | order
+  | order_bundles(BundleSize)
   | report(Number, Bool, Town, Few, Few)
   | cancel(Number)
 
+type BundleSize = Int where 1 <= it <= 6
 type Number = Int where 1 <= it <= 3
 type Actions = List<Action> where it.size <= 8
 
@@ -1621,7 +1623,8 @@ fn PlainCourt.act(edit self, office: Office, action: Action) {
       pass_another_night()
       expect office.is_saved(far_week)
     }
-    :order => @order(office)
+    :order => @order(office, none)
+    :order_bundles(size) => @order(office, size)
     :report(number, is_closed, town, qualified, others) =>
       @report(office, number, is_closed, town.code, qualified / 3, others / 3)
     :cancel(number) => {
@@ -1639,9 +1642,14 @@ fn PlainCourt.act(edit self, office: Office, action: Action) {
   }
 }
 
-fn PlainCourt.order(edit self, office: Office) {
+fn PlainCourt.order(edit self, office: Office, bundle: Int?) {
   top_up = @deal()
-  reply = office.order(top_up.counts.sum(), far_week)
+  reply = if bundle is some(size) {
+    office.order_bundles(top_up.counts.sum(), "{size}", far_week)
+  } else {
+    office.order(top_up.counts.sum(), far_week)
+  }
+
   if top_up.counts.sum() == 0 {
     expect outcome(reply) == "409 nothing_to_mail"
     return
@@ -1649,12 +1657,20 @@ fn PlainCourt.order(edit self, office: Office) {
 
   var lines = Map<Text, PlainSent>()
   for i, code in top_up.codes {
-    if top_up.counts[i] > 0 { lines[code] = PlainSent { summonses: top_up.counts[i] } }
+    area = @view(code)
+    var summonses = top_up.counts[i]
+    while bundle is some(size) and summonses % size != 0 {
+      if area.ordered() + summonses == area.addresses { break }
+      summonses += 1
+    }
+
+    if summonses > 0 { lines[code] = PlainSent { summonses } }
   }
 
   @placed += 1
   @orders[@placed] = PlainOrder { lines }
   expect reply.int_at("number") == @placed
+  expect reply.int_at("total") == lines.values().sum(line => line.summonses)
   expect office.total(far_week) == 0  // The need has been met, or can't be.
 }
 
@@ -1792,6 +1808,12 @@ test "after any changes, the plan and its sheet agree with a plain model" (actio
 test "so do they in a week that has orders" (actions: Actions) {
   set_time_limit(5m)
   ordering: List<Action> = [:order, :report(1, false, :second, 3, 9), :request(6), :order, :night]
+  follow_model(opening() + ordering, actions)
+}
+
+test "so do they after an order in bundles" (size: BundleSize, actions: Actions) {
+  set_time_limit(5m)
+  ordering: List<Action> = [:order_bundles(size), :request(8), :night]
   follow_model(opening() + ordering, actions)
 }
 
