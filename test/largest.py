@@ -62,7 +62,7 @@ class Court:
         self.path = f"/courts/{call(ADMIN, 'POST', '/courts', {'name': 'Largest'})['id']}"
         call(ADMIN, "PUT", f"{self.path}/members/{account}", {"duty": "administrator"})
         self.areas, self.mailed, self.returned, self.qualified = {}, {}, {}, {}
-        self.orders = []
+        self.orders, self.placed = [], 0
 
     def call(self, method, path, body=None, copy=0):
         return call(self.token, method, f"{self.path}/{path}", body, copy)
@@ -98,11 +98,20 @@ class Court:
         jurors = sum(line["qualified"] for _, line in lines) + awaited * rate
         return sum(line["summonses"] for _, line in lines), jurors, rate
 
-    def order(self, counts):
+    def in_bundles(self, code, count, bundle):
+        room = self.areas[code][1] - self.outlook(code)[0]
+        return min(count + -count % bundle, room)
+
+    def order(self, counts, bundle=None):
         """Eight clerks order the plan at once, through both copies, and just one of them may."""
+        body = {"total": sum(counts.values())}
+        if bundle:
+            body["bundle"] = bundle
+            counts = {code: self.in_bundles(code, n, bundle) for code, n in counts.items()}
+
         def attempt(i):
             try:
-                return self.call("POST", f"weeks/{week(2)}/orders", {"total": sum(counts.values())}, i % 2)
+                return self.call("POST", f"weeks/{week(2)}/orders", body, i % 2)
             except AssertionError as refusal:
                 assert "plan_changed" in str(refusal), refusal
 
@@ -111,12 +120,15 @@ class Court:
             placed = [order for order in pool.map(attempt, range(8)) if order]
         print(f"eight tries at an order took {time.monotonic() - began:.2f} s")
         lines = {code: {"summonses": n, **dict.fromkeys(KINDS, 0)} for code, n in counts.items() if n}
-        number = len(self.orders) + 1
+        number = self.placed = self.placed + 1
         self.orders.append({"number": number, "closed": False, "total": sum(counts.values()), "areas": lines})
         assert placed == self.orders[-1:]
 
         sheet = csv.DictReader(io.StringIO(self.call("GET", f"weeks/{week(2)}/orders/{number}/sheet.csv")))
         assert [(row["area"], int(row["summonses"])) for row in sheet] == sorted((c, counts[c]) for c in lines)
+
+    def cancel_last(self):
+        self.call("DELETE", f"weeks/{week(2)}/orders/{self.orders.pop()['number']}")
 
     def record_returns(self, order, closed):
         order["closed"] = closed
@@ -184,7 +196,17 @@ def scene():
     for copy in (0, 1):
         court.check_plan(20_000_000, "covered", copy)
 
-    # The first order goes to every area. Its returns are low, so it's topped up.
+    # An order in the largest bundles fills them in some areas, and runs out of addresses in others.
+    counts = court.check_plan(20_000_000, "covered")
+    court.order(counts, bundle=1000)
+    raised = [line["summonses"] for code, line in court.orders[0]["areas"].items()
+              if line["summonses"] > counts[code]]
+    assert any(n % 1000 == 0 for n in raised) and any(n % 1000 for n in raised)
+    assert court.call("GET", f"weeks/{week(2)}/plan", copy=1)["plan"]["total"] == 0
+    court.check_plan(MOST, "short", 1)
+    court.cancel_last()
+
+    # The next order goes to every area. Its returns are low, so it's topped up.
     court.order(court.check_plan(20_000_000, "covered"))
     assert len(court.orders[0]["areas"]) == AREAS
     assert not any(court.check_plan(20_000_000, "covered", 1).values())
@@ -196,7 +218,7 @@ def scene():
     court.order(court.check_plan(MOST, "short"))
     assert not any(court.check_plan(MOST, "short", 1).values())
 
-    court.call("DELETE", f"weeks/{week(2)}/orders/{court.orders.pop()['number']}")
+    court.cancel_last()
     assert any(court.check_plan(MOST, "short", 1).values())
     assert court.call("GET", f"weeks/{week(2)}/orders")["items"] == court.orders
 
