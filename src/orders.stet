@@ -149,7 +149,7 @@ fn lines_to_mail(top_up: Plan, bundle: Bundle, week: Week, number: Int) -> List<
     (code, line) = (top_up.areas.key_at(i), top_up.areas.value_at(i))
     if line.summonses > 0 {
       // An area that runs out of addresses is left with a part bundle.
-      summonses = min(line.summonses.round_up(bundle), line.room())
+      summonses = min(line.summonses.round_up(bundle), line.eligible_addresses - line.ordered)
       rows.push(LineRow { week, number, area: code, line: Line { summonses } })
     }
   }

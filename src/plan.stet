@@ -25,8 +25,7 @@ pub data Line {
   summonses: Int,
 }
 
-// How many more summonses the area can be sent this week.
-pub fn Line.room(self) -> Int { max(@eligible_addresses - @ordered, 0) }
+spec fn Line.room(self) -> Int { max(@eligible_addresses - @ordered, 0) }
 
 pub type Status = covered | short
 
