@@ -119,29 +119,32 @@ pub proof fn covers_whenever_possible(
   }
 }
 
-// Once a mailing that suffices has been ordered, there's no more to mail until something else
-// changes.
+// Once a mailing that suffices has been ordered, with or without more to fill its bundles, there's
+// no more to mail until something else changes.
 pub proof fn is_never_ordered_twice(
   pools: [Pool],
   outlooks: [Outlook],
   headcount: Headcount,
   counts: [Int],
+  sent: [Int],
   later_pools: [Pool],
   later_outlooks: [Outlook],
 ) {
   require pools.size <= max_areas, outlooks.size == pools.size
   require later_pools.size == pools.size, later_outlooks.size == pools.size
   require counts.size == pools.size, suffices(pools, outlooks, counts, headcount)
+  require is_within(counts, sent)
   require every i, pool in pools {
     later_pools[i].addresses == pool.addresses
-      and later_pools[i].ordered == pool.ordered + counts[i]
-      and expectation.is_after_ordering(outlooks[i], counts[i], later_outlooks[i])
+      and later_pools[i].ordered == pool.ordered + sent[i]
+      and expectation.is_after_ordering(outlooks[i], sent[i], later_outlooks[i])
   }
 
   claim is_nothing(allocate(later_pools, later_outlooks, headcount))
 
   nobody = counts_at(later_pools, 0)
-  expectation.ordering_changes_no_expectation(outlooks, counts, later_outlooks, nobody, pools.size)
+  expectation.more_brings_more(outlooks, counts, sent, pools.size)
+  expectation.ordering_changes_no_expectation(outlooks, sent, later_outlooks, nobody, pools.size)
   prove is_in_order(later_pools, nobody)
     and suffices(later_pools, later_outlooks, nobody, headcount)
 }

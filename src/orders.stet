@@ -145,6 +145,10 @@ fn lines_to_mail(top_up: Plan, bundle: Bundle, week: Week, number: Int) -> List<
     invariant bundle > 1
       or rows.sum(row => row.line.summonses)
         == top_up.areas.values()[..i].sum(line => line.summonses)
+    invariant every code, line in top_up.areas {
+      is_done = top_up.areas.position(code) is some(at) and at < i
+      rows.count(row => row.area == code) == if is_done and line.summonses > 0 { 1 } else { 0 }
+    }
 
     (code, line) = (top_up.areas.key_at(i), top_up.areas.value_at(i))
     if line.summonses > 0 {
