@@ -164,11 +164,10 @@ proof fn first_step_that_suffices(pools: [Pool], outlooks: [Outlook], headcount:
   claim has_none_to_spare(pools, outlooks, counts, headcount)
   claim not covers(outlooks, counts, headcount + 1)
 
-  // Both steps are in order, and only one area can gain a summons between them.
   at = shares.next_turn(step)
   shares.every_step_is_in_order(pools, step)
-  shares.every_step_is_in_order(pools, step + 1)
-  shares.a_step_adds_at_most_one(pools, step)
+  shares.every_step_is_in_order(pools, step + 1)  // Both steps are in order.
+  shares.a_step_adds_at_most_one(pools, step)     // Only `at` can gain a summons between them.
   expectation.one_more_brings_at_most_one(outlooks, too_few, counts, at, outlooks.size)
 
   // The step does add a summons, and taking that away leaves too few again.
