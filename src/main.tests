@@ -922,6 +922,73 @@ test "returns replace all of an order's last ones, even after its week has begun
   })
 }
 
+// Returns whether the week's first order is closed, and each area's returns on it.
+fn Office.first_returns(self) -> (Bool, Back, Back) {
+  reply = @get(week_orders)
+  (reply.json_at("items.0.closed") == "true", back_from(reply, "north"), back_from(reply, "south"))
+}
+
+fn back_from(listed: Reply, code: Str) -> Back {
+  line = "items.0.areas.{code}"
+  (
+    listed.int_at("{line}.undeliverable"),
+    listed.int_at("{line}.disqualified"),
+    listed.int_at("{line}.excused"),
+    listed.int_at("{line}.qualified"),
+  )
+}
+
+// The week's 400 are ordered, and each area's low returns are recorded by a request of their own.
+fn reported_apart(is_at_once: Bool = false) -> Office {
+  (office, low) = (readme_county(), low_returns())
+  expect office.order(400).status() == 201
+  statuses = if is_at_once {
+    tasks.map_index(2, i => office.report(1, [low[i]]))
+  } else {
+    low.map(area => office.report(1, [area]))
+  }
+
+  expect statuses == [204, 204]
+  office
+}
+
+test "one clerk's returns leave another's alone, even if they're sent at once" {
+  with_server(() => {
+    office = reported_apart(is_at_once: each(false, true))
+    expect office.first_returns() == (false, (120, 30, 20, 30), (10, 5, 5, 60))
+    expect office.summary() == "covered: north 300+41, south 100+13; 130/1 of 150/1"
+    expect office.total() == 54
+  })
+}
+
+test "an order keeps its returns as it's closed and reopened" {
+  with_server(() => {
+    (office, other_week) = (reported_apart(), "2027-03-15")
+    expect office.request(other_week, 150) == 204 and office.report(1, [], is_closed: true) == 204
+    expect office.first_returns() == (true, (120, 30, 20, 30), (10, 5, 5, 60))
+    yields = office.get("yields")
+    expect yields.int_at("areas.0.qualified") == 55 and yields.int_at("areas.0.mailed") == 400
+    expect yields.int_at("areas.1.qualified") == 135 and yields.int_at("areas.1.mailed") == 200
+    expect office.summary().starts_with("covered: north 300+167, south 100+55; 90/1 of ")
+    expect office.summary(other_week).starts_with("covered: north 0+414, south 0+138;")
+
+    expect office.report(1, []) == 204 and office.total() == 54 and office.total(other_week) == 400
+  })
+}
+
+test "four zeros clear an area's returns, and no other's" {
+  with_server(() => {
+    office = reported_apart()
+    expect office.report(1, [("north", (1, 0, 0, 0)), ("south", (101, 0, 0, 0))]) == 400
+    expect office.first_returns() == (false, (120, 30, 20, 30), (10, 5, 5, 60))
+
+    expect office.report(1, [("north", (0, 0, 0, 0))]) == 204
+    expect office.first_returns() == (false, (0, 0, 0, 0), (10, 5, 5, 60))
+    expect office.total() == 0 and office.cancel(1) == "409 has_returns"
+    expect office.report(1, [("south", (0, 0, 0, 0))]) == 204 and office.cancel(1) == "204"
+  })
+}
+
 test "one area's bad returns refuse them all, and the reply says which" {
   with_server(() => {
     office = readme_county()
