@@ -925,11 +925,12 @@ test "returns replace all of an order's last ones, even after its week has begun
 // Returns whether the week's first order is closed, and each area's returns on it.
 fn Office.first_returns(self) -> (Bool, Back, Back) {
   reply = @get(week_orders)
-  (reply.json_at("items.0.closed") == "true", back_from(reply, "north"), back_from(reply, "south"))
+  is_closed = reply.json_at("items.0.closed") == "true"
+  (is_closed, back_from(reply, 0, "north"), back_from(reply, 0, "south"))
 }
 
-fn back_from(listed: Reply, code: Str) -> Back {
-  line = "items.0.areas.{code}"
+fn back_from(listed: Reply, index: Int, code: Str) -> Back {
+  line = "items.{index}.areas.{code}"
   (
     listed.int_at("{line}.undeliverable"),
     listed.int_at("{line}.disqualified"),
@@ -1566,6 +1567,7 @@ type Action =
   | order
   | order_bundles(BundleSize)
   | report(Number, Bool, Town, Few, Few)
+  | set_closed(Number, Bool)
   | cancel(Number)
 
 type BundleSize = Int where 1 <= it <= 6
@@ -1694,6 +1696,11 @@ fn PlainCourt.act(edit self, office: Office, action: Action) {
     :order_bundles(size) => @order(office, size)
     :report(number, is_closed, town, qualified, others) =>
       @report(office, number, is_closed, town.code, qualified / 3, others / 3)
+    :set_closed(number, is_closed) => {
+      status = office.report(number, [], is_closed, far_week)
+      expect status == if @orders.has(number) { 204 } else { 404 }
+      if edit @orders.get(number) is some(order) { order.is_closed = is_closed }
+    }
     :cancel(number) => {
       status = office.cancel(number, far_week)
       order = @orders.get(number) else {
@@ -1741,7 +1748,11 @@ fn PlainCourt.order(edit self, office: Office, bundle: Int?) {
   expect office.total(far_week) == 0  // The need has been met, or can't be.
 }
 
-// The other areas are left out, so they have no returns.
+fn spread(qualified: Int, others: Int) -> Back {
+  (others / 3, (others + 1) / 3, (others + 2) / 3, qualified)
+}
+
+// The other areas are left out, so they keep their returns.
 fn PlainCourt.report(
   edit self,
   office: Office,
@@ -1751,8 +1762,7 @@ fn PlainCourt.report(
   qualified: Int,
   others: Int,
 ) {
-  back = (others / 3, (others + 1) / 3, (others + 2) / 3, qualified)
-  status = office.report(number, [(code, back)], is_closed, far_week)
+  status = office.report(number, [(code, spread(qualified, others))], is_closed, far_week)
   edit order = @orders.get(number) else {
     expect status == 404
     return
@@ -1763,10 +1773,6 @@ fn PlainCourt.report(
   if not fits { return }
 
   order.is_closed = is_closed
-  for key in order.lines.keys() {
-    order.lines[key] = PlainSent { summonses: order.lines[key].summonses }
-  }
-
   order.lines[code].qualified = qualified
   order.lines[code].others = others
 }
@@ -1840,6 +1846,17 @@ fn PlainCourt.expect_plan(self, office: Office) {
   }
 }
 
+// Each area's returns on each order are the last that a request gave for it, whatever came after.
+fn PlainCourt.expect_returns(self, office: Office) {
+  listed = office.get("weeks/{far_week}/orders")
+  expect listed.int_at("items.size") == @orders.size
+  for i, number in @orders.keys().sorted() {
+    for code, line in @orders[number].lines {
+      expect back_from(listed, i, code) == spread(line.qualified, line.others)
+    }
+  }
+}
+
 // These leave a saved plan and kept yields, which the other actions can make stale.
 fn opening() -> List<Action> {
   [
@@ -1858,10 +1875,12 @@ fn follow_model(first: [Action], actions: [Action]) {
     office = open_office()
     var court = PlainCourt {}
     for action in first { court.act(office, action) }
+    court.expect_returns(office)
     court.expect_plan(office)
 
     for action in actions {
       court.act(office, action)
+      court.expect_returns(office)
       court.expect_plan(office)
     }
   })
@@ -1881,6 +1900,17 @@ test "so do they in a week that has orders" (actions: Actions) {
 test "so do they after an order in bundles" (size: BundleSize, actions: Actions) {
   set_time_limit(5m)
   ordering: List<Action> = [:order_bundles(size), :request(8), :night]
+  follow_model(opening() + ordering, actions)
+}
+
+test "so do they once several areas have returns" (is_closed: Bool, actions: Actions) {
+  set_time_limit(5m)
+  ordering: List<Action> = [
+    :order,
+    :report(1, false, :first, 3, 6),
+    :report(1, false, :second, 3, 9),
+    :set_closed(1, is_closed),
+  ]
   follow_model(opening() + ordering, actions)
 }
 

@@ -191,8 +191,27 @@ fn download(member: Member, edit tx: Tx, week: Week, number: Int) -> http.Respon
 data Counts is Json { undeliverable: Count, disqualified: Count, excused: Count, qualified: Count }
 data Returns is Json { closed: Bool, areas: Map<Text, Counts> }
 
+spec fn Line.counts(self) -> Counts {
+  Counts {
+    undeliverable: @undeliverable,
+    disqualified: @disqualified,
+    excused: @excused,
+    qualified: @qualified,
+  }
+}
+
 // These replace all of the order's returns. If one area's are refused, none are saved.
 fn record_returns(clerk: Clerk, edit tx: Tx, week: Week, number: Int, returns: Returns) {
+  // The only lines that are saved are this order's, for areas that were named, with the returns
+  // that were given for them.
+  claim before Tx.insert_all<access.OrderLines, sql.OneOwner, LineRow>(_, _, items, _) {
+    every row in items {
+      row.week == week
+        and row.number == number
+        and returns.areas.get(row.area) == some(row.line.counts())
+    }
+  }
+
   (orders, lines) = access.orders_to_change(edit tx, clerk)
   order = error.found(find(edit tx, clerk.court, week, number))
   for code, _ in returns.areas {
