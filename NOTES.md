@@ -27,6 +27,7 @@
 10. An order in bundles never gives an area fewer summonses than the plan did, nor a whole bundle
     more.
 11. Every later plan counts those extra summonses as ordered.
+12. An area's returns on an order change only when a request names that area.
 
 ## Other rules
 - An area's history is its recorded mailings and its closed orders. All count equally toward its

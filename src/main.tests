@@ -855,6 +855,8 @@ fn Office.report(
 
 fn low_returns() -> List<(Str, Back)> { [("north", (120, 30, 20, 30)), ("south", (10, 5, 5, 60))] }
 
+fn no_returns() -> List<(Str, Back)> { [("north", (0, 0, 0, 0)), ("south", (0, 0, 0, 0))] }
+
 test "low returns call for a top-up, and count in the yields only while their order is closed" {
   with_server(() => {
     (office, other_week) = (readme_county(), "2027-03-15")
@@ -905,15 +907,15 @@ test "returns stand for the summonses that will never come back too" {
   })
 }
 
-test "returns replace all of an order's last ones, even after its week has begun" {
+test "an area's returns replace its last ones, even after its week has begun" {
   with_server(() => {
     office = readme_county()
     expect office.order(400).status() == 201 and office.report(1, low_returns()) == 204
     skip(day * 7)
     expect office.report(1, [("south", (1, 2, 3, 94))], is_closed: true) == 204
     expect office.get(week_orders).json_at("items.0")
-      == `{"number":1,"closed":true,"total":400,"areas":{`
-        + `"north":{"summonses":300,"undeliverable":0,"disqualified":0,"excused":0,"qualified":0},`
+      == `{"number":1,"closed":true,"total":400,"areas":{"north":`
+        + `{"summonses":300,"undeliverable":120,"disqualified":30,"excused":20,"qualified":30},`
         + `"south":{"summonses":100,"undeliverable":1,"disqualified":2,"excused":3,"qualified":94}}}`
     expect office.get("yields").int_at("areas.1.qualified") == 169
 
@@ -1034,7 +1036,8 @@ test "an order can't be canceled while it's closed or has a return of any kind" 
       expect office.report(1, [("south", back)]) == 204 and office.cancel(1) == "409 has_returns"
     }
 
-    expect office.report(1, [], is_closed: true) == 204 and office.cancel(1) == "409 has_returns"
+    expect office.report(1, no_returns(), is_closed: true) == 204
+    expect office.cancel(1) == "409 has_returns"
     expect office.report(1, []) == 204 and office.cancel(1) == "204"
   })
 }
@@ -1370,7 +1373,7 @@ test "the database takes just the returns that the route takes, and no change to
       }
     }
 
-    expect office.report(1, []) == 204 and office.set_area("west", 1, 900) == 204
+    expect office.report(1, no_returns()) == 204 and office.set_area("west", 1, 900) == 204
     expect not is_imported("update order_line set summonses = summonses - 1")
     expect not is_imported("update order_line set area = 'west' where area = 'north'")
     expect not is_imported("delete from request")

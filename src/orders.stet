@@ -200,7 +200,7 @@ spec fn Line.counts(self) -> Counts {
   }
 }
 
-// These replace all of the order's returns. If one area's are refused, none are saved.
+// An area that's left out keeps its returns. If one area's are refused, none are saved.
 fn record_returns(clerk: Clerk, edit tx: Tx, week: Week, number: Int, returns: Returns) {
   // The only lines that are saved are this order's, for areas that were named, with the returns
   // that were given for them.
@@ -220,7 +220,8 @@ fn record_returns(clerk: Clerk, edit tx: Tx, week: Week, number: Int, returns: R
 
   var rows = List<LineRow>()
   for code, before in order.areas {
-    line = with_returns(before.summonses, returns.areas.get(code))
+    Counts { undeliverable, disqualified, excused, qualified } = returns.areas.get(code) else continue
+    line = Line { summonses: before.summonses, undeliverable, disqualified, excused, qualified }
     if line.returned() > line.summonses { fail bad_area(code, "has more returns than summonses") }
     rows.push(LineRow { week, number, area: code, line })
   }
@@ -233,11 +234,6 @@ fn record_returns(clerk: Clerk, edit tx: Tx, week: Week, number: Int, returns: R
   tx.must_change(
     "update {orders} set closed = {returns.closed} where week = {week} and number = {number}"
   )
-}
-
-fn with_returns(summonses: Count, counts: Counts?) -> Line {
-  Counts { undeliverable, disqualified, excused, qualified } = counts else return Line { summonses }
-  Line { summonses, undeliverable, disqualified, excused, qualified }
 }
 
 fn bad_area(code: Str, reason: error.Sentence) -> error.Error {
