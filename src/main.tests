@@ -44,9 +44,11 @@ fn bypass_server(statement: sql.Statement) {
 // As restoring a backup does, this writes rows with no new version, and with no rule checked.
 fn bypass_triggers(statement: sql.Statement) {
   bypass_server("alter table mailing disable trigger user")
+  bypass_server("alter table area disable trigger user")
   bypass_server("alter table court disable trigger user")
   bypass_server(statement)
   bypass_server("alter table mailing enable trigger user")
+  bypass_server("alter table area enable trigger user")
   bypass_server("alter table court enable trigger user")
 }
 
@@ -596,14 +598,19 @@ test "a version can't be put back, which would revive an older plan" {
   })
 }
 
+// README.md gives this to follow a load with the triggers off.
+fn raise_versions() {
+  bypass_server(
+    "update court set history_version = history_version + 1, areas_version = areas_version + 1"
+  )
+}
+
 test "after a load with the triggers off, raising the versions by hand ends the older plans" {
   with_server(() => {
     office = county()
     pass_the_night()
     bypass_triggers("update mailing set qualified = 25")
-    bypass_server(
-      "update court set history_version = history_version + 1, areas_version = areas_version + 1"
-    )
+    raise_versions()
     expect office.total() == 600
   })
 }
@@ -618,6 +625,60 @@ test "yields that were kept before a backup was restored aren't taken for the ne
     bypass_triggers("update court set history_version = (table backup)")
     expect office.total() == 400
     expect office.record("south", "2027-02-22", 100, 0) == 204 and office.total() == 534
+  })
+}
+
+fn back_up() {
+  bypass_server("create table backup_court as table court")
+  bypass_server("create table backup_area as table area")
+  bypass_server("create table backup_mailing as table mailing")
+}
+
+// This leaves the tables in place, and any saved plans, as restoring only some rows does.
+fn restore() {
+  bypass_triggers("delete from mailing")
+  bypass_triggers("insert into mailing table backup_mailing")
+  bypass_triggers("""
+    update area set population = b.population from backup_area b
+    where (b.court_id, b.code) = (area.court_id, area.code)
+    """)
+  bypass_triggers("""
+    update court set history_version = b.history_version, areas_version = b.areas_version,
+      orders_version = b.orders_version
+    from backup_court b where b.id = court.id
+    """)
+}
+
+fn load_north(qualified: Int) {
+  bypass_triggers(
+    "insert into mailing values (1, 'north', '2027-02-22', 900, 0, 0, 0, {qualified})"
+  )
+  raise_versions()
+}
+
+test "a load that's done again after a restore replaces the first in yields, plans and orders" {
+  with_server(() => {
+    office = readme_county()
+    back_up()
+    load_north(725)
+    expect office.summary() == "covered: north 0+150, south 0+50; 0/1 of 150/1"
+
+    restore()
+    load_north(225)
+    yields = office.get("yields")
+    expect yields.int_at("areas.0.qualified") == 250 and yields.int_at("areas.0.mailed") == 1_000
+
+    sheet: List<Text> = [
+      "2027-03-08|north|North ann|300|covered|",
+      "2027-03-08|south|South ann|100|covered|",
+    ]
+    expect office.total() == 400 and office.sheet() == sheet
+    move_clock(17h)  // The server goes on running, so it still has whatever it had kept.
+    expect becomes_true(15m, () => office.is_saved())
+    expect office.total() == 400 and office.sheet() == sheet
+    start([])
+    expect office.total() == 400 and office.sheet() == sheet
+    expect outcome(office.order(200)) == "409 plan_changed" and outcome(office.order(400)) == "201"
   })
 }
 
