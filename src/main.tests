@@ -682,6 +682,71 @@ test "a load that's done again after a restore replaces the first in yields, pla
   })
 }
 
+type Figure = Int where 1 <= it <= 90
+type Write = load_mailings(Figure) | load_areas(Figure) | record(Figure) | set_area(Figure)
+type Writes = List<Write> where it.size <= 2
+
+fn Office.write(self, write: Write) {
+  match write {
+    :load_mailings(n) => bypass_triggers("update mailing set qualified = {n}")
+    :load_areas(n) => bypass_triggers("update area set population = {n} where code = 'north'")
+    :record(n) => expect @record("south", "2027-02-22", 100, n) == 204
+    :set_area(n) => expect @set_area("south", n, 300) == 204
+  }
+
+  if write is :load_mailings(_) | :load_areas(_) { raise_versions() }
+}
+
+// The yields and the plan have just the history and the areas that the database holds.
+fn Office.expect_what_is_held(self) {
+  (yields, plan) = (@get("yields"), @plan())
+  held = test_db.rows("""
+    select code, population, sum(mailed), sum(qualified) from area join mailing on area = code
+    group by code, population order by code
+    """)
+  expect yields.int_at("areas.size") == held.size
+  for i, row in held {
+    [some(code), some(population), some(mailed), some(qualified)] = row else panic("four values")
+    expect yields.json_at("areas.{i}.mailed") == mailed
+    expect yields.json_at("areas.{i}.qualified") == qualified
+    expect plan.json_at("plan.areas.{code}.yield.mailed") == mailed
+    expect plan.json_at("plan.areas.{code}.yield.qualified") == qualified
+    expect plan.json_at("plan.areas.{code}.population") == population
+  }
+}
+
+fn Office.follow(self, writes: [Write]) {
+  for write in writes {
+    @write(write)
+    @expect_what_is_held()
+  }
+}
+
+// Each side of the restore begins with a load, of a figure that the other's doesn't have.
+test "whatever is written around a restore, only what the database holds is served" (
+  lost: Writes,
+  kept: Writes,
+) {
+  set_time_limit(5m)
+  (wrong, right): (Write, Write) = if each(true, false) {
+    (:load_mailings(70), :load_mailings(20))
+  } else {
+    (:load_areas(70), :load_areas(20))
+  }
+
+  with_server(() => {
+    office = county()
+    back_up()
+    office.follow([wrong] + lost)
+    move_clock(17h)
+    expect becomes_true(15m, () => office.is_saved())
+
+    restore()
+    office.expect_what_is_held()
+    office.follow([right] + kept)
+  })
+}
+
 test "a withdrawn week has no plan, even if one was saved" {
   with_server(() => {
     office = county()
@@ -1605,6 +1670,20 @@ test "a database from before there were orders opens, and its saved plan is serv
     office = Office { court: "/courts/1", client: admin() }
     expect office.is_saved() and office.summary() == "covered: a 0+10; 0/1 of 5/1"
     expect office.order(10).status() == 201 and office.summary() == "covered: a 10+0; 5/1 of 5/1"
+  })
+}
+
+const other_history: Sql = """
+  alter table mailing disable trigger user;
+  update mailing set qualified = 2;
+  alter table mailing enable trigger user
+  """
+
+test "a plan that an older build saved from a history that's gone isn't served" {
+  older = database.Migrations.steps[..27]
+  test_db.run(main, older, inserts: [older_rows, other_history], () => {
+    office = Office { court: "/courts/1", client: admin() }
+    expect office.summary() == "covered: a 0+20; 0/1 of 5/1"
   })
 }
 
