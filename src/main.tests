@@ -1195,7 +1195,7 @@ test "an open order leaves the kept yields alone" {
     bypass_triggers("update mailing set excused = 5")
     expect office.order(400).status() == 201 and office.report(1, low_returns()) == 204
     expect office.get("yields").int_at("areas.0.excused") == 25
-    expect office.report(1, [], is_closed: true) == 204
+    expect office.report(1, no_returns(), is_closed: true) == 204
     expect office.get("yields").int_at("areas.0.excused") == 5
   })
 }

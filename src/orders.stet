@@ -220,7 +220,8 @@ fn record_returns(clerk: Clerk, edit tx: Tx, week: Week, number: Int, returns: R
 
   var rows = List<LineRow>()
   for code, before in order.areas {
-    Counts { undeliverable, disqualified, excused, qualified } = returns.areas.get(code) else continue
+    Counts { undeliverable, disqualified, excused, qualified } =
+      returns.areas.get(code) else continue
     line = Line { summonses: before.summonses, undeliverable, disqualified, excused, qualified }
     if line.returned() > line.summonses { fail bad_area(code, "has more returns than summonses") }
     rows.push(LineRow { week, number, area: code, line })
