@@ -17,7 +17,8 @@
    bundles.
 5. Once new returns are recorded, nobody is given a plan from the older history. The same goes for a
    changed area or headcount, for an order, its returns or its cancellation, and for a change that's
-   made straight in the database.
+   made straight in the database. Nobody is given a plan or yields from a history that the database
+   no longer holds, even after a restore and a load that follows README.md.
 6. Nobody sees or changes the data of a court that they don't work for.
 7. Another program can't store a row that the server can't read. The database holds it to the
    routes' limits on codes, weeks, counts, duties, roles and the number of areas.

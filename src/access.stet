@@ -233,6 +233,19 @@ pub fn versions(edit tx: Tx, court: Court) -> Versions {
   row.required(tx.one<Versions>("select * from {Courts.readable(court)}"))
 }
 
+// Postgres's list of triggers has nobody's data, so a statement may name it.
+pub const catalogs = tables.views_and_functions(["pg_catalog.pg_trigger"])
+
+// The ids of the triggers that raise the history's version.
+pub fn history_triggers(edit tx: Tx) -> List<Int> {
+  tables.any_views_and_functions()
+  tx.all<Int>("""
+    select oid::bigint from pg_catalog.pg_trigger
+    where tgrelid in ('mailing'::regclass, 'mail_order'::regclass, 'order_line'::regclass)
+    order by oid
+    """)
+}
+
 // The headcount that a court wants for a week.
 pub type Requests {}
 

@@ -4,6 +4,7 @@ import server/db
 import server/db_rules
 import server/idempotency_sql
 import server/jobs_sql
+import ./access
 
 pub type Migrations {}
 
@@ -11,6 +12,7 @@ pub type Migrations {}
 // at the end, and never edit one that has run. For a rule that spans rows, such as a total, add a
 // step from server/db_rules.
 pub Migrations is db.Schema {
+  plain = access.catalogs
   steps = [
     // Another app has another id, so neither starts on the other's database. Only change it if you
     // copy this project to begin a new app.
@@ -377,5 +379,35 @@ pub Migrations is db.Schema {
       "never_truncate_order_line",
       "create trigger never_truncated before truncate on order_line execute function refuse_truncate()",
     ),
+
+    // A version that's raised by hand, as after a load, is at least the time too. One that's
+    // lowered is left for the rules to refuse. Restoring an older backup leaves this function in
+    // place, and the step is then run again.
+    db.step(
+      "never_reuse_versions",
+      """
+        create or replace function renew_versions() returns trigger language plpgsql as $$
+        declare
+          micros bigint := extract(epoch from now()) * 1000000;
+        begin
+          if new.history_version > old.history_version then
+            new.history_version := greatest(new.history_version, micros);
+          end if;
+          if new.areas_version > old.areas_version then
+            new.areas_version := greatest(new.areas_version, micros);
+          end if;
+          if new.orders_version > old.orders_version then
+            new.orders_version := greatest(new.orders_version, micros);
+          end if;
+          return new;
+        end $$;
+        create trigger renewed before update on court for each row execute function renew_versions();
+        alter table court enable always trigger renewed
+        """,
+    ).ignorable(),
+
+    // A plan that was saved before that step may have a version that was used twice.
+    db.step("end_older_plans", "update court set history_version = history_version + 1")
+      .ignorable(),
   ]
 }

@@ -1664,10 +1664,14 @@ const older_rows: Sql = """
   from court
   """
 
-test "a database from before there were orders opens, and its saved plan is served and ordered" {
+test "a database from before there were orders opens, and its saved plan can be read and ordered" {
   older = database.Migrations.steps[..27]
   test_db.run(main, older, inserts: [older_rows], () => {
     office = Office { court: "/courts/1", client: admin() }
+    expect office.summary() == "covered: a 0+10; 0/1 of 5/1"
+
+    // The upgrade puts it out of date, but its text can still be read.
+    bypass_server("update saved_plan set history_version = (select history_version from court)")
     expect office.is_saved() and office.summary() == "covered: a 0+10; 0/1 of 5/1"
     expect office.order(10).status() == 201 and office.summary() == "covered: a 10+0; 5/1 of 5/1"
   })

@@ -26,7 +26,10 @@ pub data Returns is Json, Row {
 // The version is part of the entry's key, so an entry is never found again once new returns have
 // been recorded, by any copy of the server. The court's other writes, such as a headcount, would
 // end it too if `ends_at_changes` were left on.
-data History is Json { version: Int }
+//
+// So are the triggers, since a version only stands for the rows while they're watching. Restoring a
+// dump makes them anew once their tables are full, which ends any entry from before or during it.
+data History is Json { version: Int, triggers: List<Int> }
 
 History is cached.Question<Court> {
   name = "yields"
@@ -61,7 +64,8 @@ pub fn of_court(edit tx: Tx, court: Court) -> List<Returns> {
     }
   }
 
-  cached.get(edit tx, court, History { version: access.versions(edit tx, court).history_version })
+  version = access.versions(edit tx, court).history_version
+  cached.get(edit tx, court, History { version, triggers: access.history_triggers(edit tx) })
 }
 
 data Yields is Json { areas: List<Returns> }
