@@ -89,6 +89,36 @@ test "only staff hand out tokens, and a new token ends the last one" {
   })
 }
 
+fn add_staff(name: Str) -> TestClient {
+  body = json.object().text("name", name).text("role", "staff").finish()
+  id = admin().post("/accounts", body).int_at("id")
+  with_token(name, admin().post("/accounts/{id}/token", "").text_at("token"))
+}
+
+test "account 1 can't be given a token" {
+  with_server(() => {
+    ((_, ann), bo) = (add_account("Ann"), add_staff("Bo"))
+    for staff in [admin(), bo] {
+      expect outcome(staff.post("/accounts/1/token", "")) == "409 uses_admin_token"
+    }
+
+    expect ann.post("/accounts/1/token", "").status() == 403
+    expect admin().get("/courts").status() == 200
+  })
+}
+
+const older_tokens: Sql = """
+  insert into account (name, role) values ('Ann', 'member');
+  update account set token_hash = sha256(('an older token for ' || name)::bytea)
+  """
+
+test "a token that an older build issued for account 1 is refused, and the others' still work" {
+  test_db.run(main, database.Migrations.steps[..27], inserts: [older_tokens], () => {
+    expect with_token("Ann", "an older token for Ann").get("/courts").status() == 200
+    expect with_token("thief", "an older token for admin").get("/courts").status() == 401
+  })
+}
+
 test "only staff add a court, and each has its own name" {
   with_server(() => {
     expect add_account("ann").1.post("/courts", `{"name":"Superior"}`).status() == 403
