@@ -119,6 +119,52 @@ test "a token that an older build issued for account 1 is refused, and the other
   })
 }
 
+type AccountId = Int where 1 <= it <= 3
+
+// A token may be stored by an older build, a restored backup or another program.
+type TokenStep = ask_for(AccountId) | store_for(AccountId) | change_setting
+type TokenSteps = List<TokenStep> where it.size <= 6
+
+test "whatever tokens there have been, only today's ADMIN_TOKEN signs in as account 1" (
+  steps: TokenSteps,
+) {
+  set_time_limit(5m)
+  with_server(() => {
+    _ = (add_account("Ann"), add_staff("Bo"))
+    court = add_court("Superior")
+    expect set_duty(court, 1, "clerk").status() == 204  // Only account 1 can read its members.
+
+    var setting: Text = admin_token, tokens: List<Text> = [admin_token]
+    last: List<TokenStep> = [:ask_for(1), :store_for(1), :change_setting]
+    for i, step in steps + last {
+      token = "the token of step number {i}"
+      match step {
+        :ask_for(id) => {
+          reply = with_token("admin", setting).post("/accounts/{id}/token", "")
+          if reply.status() == 201 { tokens.push(reply.text_at("token")) }
+        }
+        :store_for(id) => {
+          bypass_server(
+            "update account set token_hash = sha256({token}::text::bytea) where id = {id}"
+          )
+          tokens.push(token)
+        }
+        :change_setting => {
+          Keys.put("ADMIN_TOKEN", token.bytes)
+          start([])
+          setting = token
+          tokens.push(token)
+        }
+      }
+
+      for known in tokens {
+        expect (with_token("someone", known).get("{court}/members").status() == 200)
+          == (known == setting)
+      }
+    }
+  })
+}
+
 test "only staff add a court, and each has its own name" {
   with_server(() => {
     expect add_account("ann").1.post("/courts", `{"name":"Superior"}`).status() == 403
