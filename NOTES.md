@@ -29,6 +29,7 @@
     more.
 11. Every later plan counts those extra summonses as ordered.
 12. An area's returns on an order change only when a request names that area.
+13. Only today's `ADMIN_TOKEN` signs anyone in as account 1.
 
 ## Other rules
 - An area's history is its recorded mailings and its closed orders. All count equally toward its
@@ -73,7 +74,7 @@
 - A court may have 1,000 areas, and headcounts up to 260 weeks ahead. No count that's entered may be
   over 100 million, apart from an order's total, and no batch of mailings or returns over 1 MiB.
 - Staff see a court's data only if they have a duty there. Whoever has none gets 404.
-- Staff are wholly trusted. They can give themselves a duty, or take any account's token. Accounts
+- Staff are wholly trusted. They can give themselves a duty, or take any token but account 1's. Accounts
   can't be listed or removed, and an issued token ends only when its account is given another.
 - The print shop reads sheets by program, so codes are written as they are. A name that a spreadsheet
   would run as a formula has a `'` before it.
