@@ -165,6 +165,22 @@ test "whatever tokens there have been, only today's ADMIN_TOKEN signs in as acco
   })
 }
 
+test "only staff list the accounts, and see just their ids, names and roles" {
+  with_server(() => {
+    ((_, ann), bo) = (add_account("Ann"), add_staff("Bo"))
+    first_two = `{"id":1,"name":"admin","role":"staff"},{"id":2,"name":"Ann","role":"member"}`
+    third = `{"id":3,"name":"Bo","role":"staff"}`
+    for staff in [admin(), bo] {
+      expect staff.get("/accounts").json_at("items") == "[{first_two},{third}]"
+    }
+
+    page = bo.get("/accounts?limit=2")
+    expect page.json_at("items") == "[{first_two}]"
+    expect bo.get("/accounts?after={page.text_at("next")}").json_at("items") == "[{third}]"
+    expect ann.get("/accounts").status() == 403 and anonymous().get("/accounts").status() == 401
+  })
+}
+
 test "only staff add a court, and each has its own name" {
   with_server(() => {
     expect add_account("ann").1.post("/courts", `{"name":"Superior"}`).status() == 403
