@@ -1,0 +1,58 @@
+#!/usr/bin/env python3
+"""Holds an import open for one court, and times the other courts while that one's clerks wait for it."""
+import subprocess
+import sys
+import time
+from concurrent.futures import ThreadPoolExecutor
+
+sys.dont_write_bytecode = True
+from harness import DATABASE, Court, mailing, server, week
+
+
+def within_two_seconds(request, *arguments):
+    began = time.monotonic()
+    answer = request(*arguments)
+    took = time.monotonic() - began
+    assert took < 2, f"another court's request took {took:.1f} s"
+    return answer
+
+
+def weeks_recorded(court):
+    return {item["week"] for item in court.get("mailings?area=north&limit=500")["items"]}
+
+
+def record_week(court, offset):
+    return court.record(mailing("north", offset, 100, 30, 20, 25, 25))
+
+
+def import_while_clerks_wait(clerks, seconds):
+    importer, other = Court(f"Importer with {clerks}"), Court(f"Other with {clerks}")
+    offsets = range(-3, -3 - clerks, -1)
+    statements = ["begin", f"insert into mailing values ({importer.id}, 'north', '{week(-2)}', 100, 30, 20, 25, 25)",
+                  r"\! echo inserted", f"select pg_sleep({seconds})", "commit"]
+    command = ["psql", "-XqAt", "-d", DATABASE, *(f"-c{s}" for s in statements)]
+    with subprocess.Popen(command, stdout=subprocess.PIPE) as program, ThreadPoolExecutor(clerks) as pool:
+        program.stdout.readline()
+        statuses = pool.map(lambda offset: record_week(importer, offset), offsets)
+        time.sleep(2)
+        assert within_two_seconds(other.plan) == (300, 100)
+        assert within_two_seconds(record_week, other, -2) == 204
+        assert program.poll() is None and program.wait() == 0
+
+    statuses = dict(zip(offsets, statuses))
+    assert set(statuses.values()) <= {204, 429, 503}, statuses
+    saved = [offset for offset, status in statuses.items() if status == 204]
+    assert weeks_recorded(importer) == {week(offset) for offset in [-1, -2, *saved]}
+
+
+def record_with_no_import():
+    court = Court("Busy")
+    with ThreadPoolExecutor(20) as pool:
+        assert list(pool.map(lambda offset: record_week(court, offset), range(-21, -1))) == [204] * 20
+    assert len(weeks_recorded(court)) == 21
+
+
+with server():
+    import_while_clerks_wait(clerks=20, seconds=20)
+    import_while_clerks_wait(clerks=100, seconds=8)
+    record_with_no_import()
