@@ -1649,13 +1649,13 @@ fn during_reload(empty: sql.Statement, fill: sql.Statement, read: concurrent fn(
   is_reloaded
 }
 
-fn reload(empty: sql.Statement, fill: sql.Statement) -> Bool {
+fn reload(empty: sql.Statement, fill: sql.Statement, pause: Duration = 1s) -> Bool {
   with db.Pool = db.new_pool(), db.Db = test_db.of_scene() {
     db.transaction(tx => {
       _ = tx.execute_and_count(empty)
 
       // A transaction can't sleep, but each round trip takes time.
-      until = Clock.now() + 1s
+      until = Clock.now() + pause
       while Clock.now() < until { _ = tx.execute_and_count("select 1") }
       _ = tx.execute_and_count(fill)
     }) catch _ {
@@ -1739,6 +1739,78 @@ test "nor does one that reloads the orders have their need ordered again" {
     }) == is_allowed
 
     expect office.get(week_orders).json_at("items") == "[{first_order}]"
+  })
+}
+
+// Every route that writes a court's rows: its method, its path and a body that it takes.
+fn court_writes() -> List<(Str, Str, Text)> {
+  [
+    ("PUT", "members/2", `{"duty":"administrator"}`),
+    ("DELETE", "members/2", ""),
+    ("PUT", "areas/north", `{"name":"North","population":1,"eligible_addresses":1}`),
+    ("DELETE", "areas/spare", ""),
+    ("POST", "mailings", `{"mailings":[` + mailing("north", "2027-02-08", 100, 25) + "]}"),
+    ("DELETE", "mailings/north/2027-02-15", ""),
+    ("PUT", "weeks/2027-03-15", `{"headcount":1}`),
+    ("DELETE", "weeks/2027-03-15", ""),
+    ("POST", "weeks/2027-03-15/orders", `{"total":400}`),
+    ("PUT", "weeks/2027-03-08/orders/1/returns", returns_body(false, low_returns())),
+    ("DELETE", "weeks/2027-03-08/orders/1", ""),
+  ]
+}
+
+// Writes every row of the first court, and commits 4 seconds later.
+fn import_slowly() -> Bool {
+  rewrite: sql.Statement = """
+    with members as (update membership set duty = duty where court_id = 1),
+      areas as (update area set name = name where court_id = 1),
+      mailings as (update mailing set mailed = mailed where court_id = 1),
+      orders as (update mail_order set closed = closed where court_id = 1)
+    update request set headcount = headcount where court_id = 1
+    """
+  reload(rewrite, "select 1", pause: 4s)
+}
+
+fn within_two_seconds(request: fn() -> Int) -> Int {
+  began = Clock.now()
+  answer = request()
+  expect Clock.now() - began < 2s
+  answer
+}
+
+test "whichever of a court's writes wait for its import, nobody outside it is held up" {
+  set_time_limit(5m)
+  with_server(() => {
+    (office, other) = (county(), county("bo"))
+    expect office.order(400).status() == 201 and office.request("2027-03-15", 150) == 204
+    expect office.set_area("spare", 1, 0) == 204
+
+    writes = court_writes()
+    (method, path, body) = writes[each(0..writes.size)]
+    client = if path.starts_with("members") { admin() } else { office.client }
+    (is_saved, statuses, _) = tasks.all(
+      () => import_slowly(),
+      () => {
+        wait(500ms)
+
+        // There are more than the server has connections, and each spells the court's id its own
+        // way.
+        tasks.map_index(
+          20,
+          i => client.call(method, "/courts/{"0".repeat(i)}%31/{path}", body).status(),
+        )
+      },
+      () => {
+        wait(1500ms)
+        expect within_two_seconds(() => other.total()) == 400
+        expect within_two_seconds(() => other.record("north", "2027-02-22", 100, 25)) == 204
+        intruder = Office { court: office.court, client: other.client }
+        expect within_two_seconds(() => intruder.delete("areas/north")) == 404
+      },
+    )
+
+    expect is_saved and statuses.any(status => status is 201 | 204)
+    expect statuses.all(status => status is 201 | 204 | 404 | 409)
   })
 }
 
