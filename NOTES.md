@@ -30,6 +30,7 @@
 11. Every later plan counts those extra summonses as ordered.
 12. An area's returns on an order change only when a request names that area.
 13. Only today's `ADMIN_TOKEN` signs anyone in as account 1.
+14. One court's import doesn't keep another court from reading or recording.
 
 ## Other rules
 - An area's history is its recorded mailings and its closed orders. All count equally toward its

@@ -149,6 +149,14 @@ pub fn memberships_for_staff(staff: Staff<Text>) -> sql.Writable<Memberships, sq
 
 pub fn memberships(member: Member) -> sql.Rows<Memberships> { Memberships.readable(member.court) }
 
+// This only chooses where a request waits. It's still admitted in its own transaction.
+pub fn works_for(account: Str, court: Int) -> Bool {
+  duties = Memberships.whole().any_owner_read<Membership>(
+    "court_id = {court} and account_id = {account}::text::bigint"
+  )
+  db.one<Int>("select 1 from {duties}") is not none
+}
+
 pub type Areas {}
 
 Areas is tables.OfTenant {
@@ -223,7 +231,15 @@ pub fn last_orders(court: Court) -> sql.Rows<LastOrders> { LastOrders.readable(c
 // A write of an area, a mailing or an order ends by changing its court's row. Locking that first
 // keeps two clerks' batches from deadlocking.
 fn take_turn(edit tx: Tx, clerk: Clerk) {
+  wait_for_copies(edit tx, clerk.court)
   tx.execute("select 1 from {Courts.writable(clerk.court)} for no key update")
+}
+
+// Waits for the court's writes in other copies of the server. Any later wait is for another
+// program, and is cut short (turns.stet).
+fn wait_for_copies(edit tx: Tx, court: Court) {
+  tx.lock(court)
+  tx.execute("set local lock_timeout = '1s'")
 }
 
 // The database raises these at each change of a court's history, areas or orders (database.stet).
@@ -258,7 +274,8 @@ Requests is tables.OfTenant {
 
 pub fn requests(court: Court) -> sql.Rows<Requests> { Requests.readable(court) }
 
-pub fn requests_to_change(scheduler: Scheduler) -> sql.Writable<Requests> {
+pub fn requests_to_change(edit tx: Tx, scheduler: Scheduler) -> sql.Writable<Requests> {
+  wait_for_copies(edit tx, scheduler.court)
   Requests.writable(scheduler.court)
 }
 

@@ -28,8 +28,9 @@ fn set_headcount(scheduler: Scheduler, edit tx: Tx, week: Week, wanted: Wanted) 
     fail error.bad_request("the week is too far ahead", code: "too_far_ahead")
   }
 
+  requests = access.requests_to_change(edit tx, scheduler)
   tx.execute("""
-    insert into {access.requests_to_change(scheduler)} (week, headcount)
+    insert into {requests} (week, headcount)
     values ({week}, {wanted.headcount})
     on conflict (court_id, week) do update set headcount = excluded.headcount
     """)
@@ -42,7 +43,8 @@ fn withdraw(scheduler: Scheduler, edit tx: Tx, week: Week) {
     fail error.conflict("the week has orders", code: "has_orders")
   }
 
-  tx.must_change("delete from {access.requests_to_change(scheduler)} where week = {week}")
+  requests = access.requests_to_change(edit tx, scheduler)
+  tx.must_change("delete from {requests} where week = {week}")
 }
 
 pub fn refuse_if_begun(week: Week) {

@@ -10,10 +10,11 @@ import ./areas { Code }
 import ./calendar { Week }
 import ./courts { Paging }
 import ./shares { max_people }
+import ./turns
 
 pub fn add_routes(edit router: http.Router<Text>) {
   // A court begins by loading years of history.
-  router.with(http.Options { max_body: 1 << 20 }, group => {
+  router.with(http.Options { max_body: turns.largest_body }, group => {
     group.change("POST /courts/:court/mailings", record)
   })
 

@@ -10,6 +10,7 @@ import server/cached
 import server/config
 import server/db { Db, Tx }
 import server/http
+import server/slots
 import ./access { Role }
 import ./accounts
 import ./areas
@@ -21,6 +22,7 @@ import ./headcounts
 import ./mailings
 import ./nightly
 import ./orders
+import ./turns
 import ./yields
 
 // No route or job gets at a saved plan or at kept yields, but through the functions that are proved
@@ -29,14 +31,18 @@ claim never uses access.saved_plans except [forecasts.current, forecasts.save]
 claim never uses cached.get except [yields.of_court]
 
 fn add_routes(edit router: http.Router<Text>, refresh_hour: time.Hour) {
-  accounts.add_routes(edit router)
-  courts.add_routes(edit router)
-  areas.add_routes(edit router)
-  mailings.add_routes(edit router)
-  yields.add_routes(edit router)
-  headcounts.add_routes(edit router)
-  forecasts.add_routes(edit router)
-  orders.add_routes(edit router)
+  // The few routes that take a larger body say so.
+  router.with(http.Options { max_body: 65_536 }, group => {
+    accounts.add_routes(edit group)
+    courts.add_routes(edit group)
+    areas.add_routes(edit group)
+    mailings.add_routes(edit group)
+    yields.add_routes(edit group)
+    headcounts.add_routes(edit group)
+    forecasts.add_routes(edit group)
+    orders.add_routes(edit group)
+  })
+
   nightly.add_work(edit router, refresh_hour)
   router.health("/healthz", () => true)
 }
@@ -53,7 +59,9 @@ fn main() {
 
   local = calendar.zone_from_settings()
   refresh_hour: time.Hour = settings.int("REFRESH_HOUR", min: 0, max: 23) else 2
-  http_config = http.Config { max_body: 65_536, staff_role: Int(Role.staff) }
+
+  // The server only reads a body before its request's turn if it's within this limit.
+  http_config = http.Config { max_body: turns.largest_body, staff_role: Int(Role.staff) }
 
   // Check the settings first, since a migration can't be undone.
   http_config.validate(host)
@@ -66,16 +74,19 @@ fn main() {
 
   // Up to four cores serve requests. They share what's created above, and the database's
   // connections. Each has its own copy of anything that's created inside this call.
-  cores.each(config.core_count(port), _ => {
-    with Db = opened, settings.Given = settings.give(local) {
-      http.serve(
-        host,
-        port,
-        http_config,
-        request => access.sign_in(request, admin_token),
-        http.json_errors,
-        router => add_routes(edit router, refresh_hour),
-      )
-    }
-  })
+  with slots.Slots = slots.SlotTable.new() {
+    cores.each(config.core_count(port), _ => {
+      with Db = opened, settings.Given = settings.give(local) {
+        http.serve(
+          host,
+          port,
+          http_config,
+          request => access.sign_in(request, admin_token),
+          http.json_errors,
+          router => add_routes(edit router, refresh_hour),
+          order: turns.ByCourt {},
+        )
+      }
+    })
+  }
 }

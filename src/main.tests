@@ -1759,8 +1759,8 @@ fn court_writes() -> List<(Str, Str, Text)> {
   ]
 }
 
-// Writes every row of the first court, and commits 4 seconds later.
-fn import_slowly() -> Bool {
+// Writes every row of the first court, and commits after the pause.
+fn import_slowly(pause: Duration) -> Bool {
   rewrite: sql.Statement = """
     with members as (update membership set duty = duty where court_id = 1),
       areas as (update area set name = name where court_id = 1),
@@ -1768,7 +1768,7 @@ fn import_slowly() -> Bool {
       orders as (update mail_order set closed = closed where court_id = 1)
     update request set headcount = headcount where court_id = 1
     """
-  reload(rewrite, "select 1", pause: 4s)
+  reload(rewrite, "select 1", pause)
 }
 
 fn within_two_seconds(request: fn() -> Int) -> Int {
@@ -1789,7 +1789,7 @@ test "whichever of a court's writes wait for its import, nobody outside it is he
     (method, path, body) = writes[each(0..writes.size)]
     client = if path.starts_with("members") { admin() } else { office.client }
     (is_saved, statuses, _) = tasks.all(
-      () => import_slowly(),
+      () => import_slowly(4s),
       () => {
         wait(500ms)
 
@@ -1810,7 +1810,52 @@ test "whichever of a court's writes wait for its import, nobody outside it is he
     )
 
     expect is_saved and statuses.any(status => status is 201 | 204)
-    expect statuses.all(status => status is 201 | 204 | 404 | 409)
+
+    // The limit on waiting for a lock goes by the real clock, so a slow machine may reach it.
+    expect statuses.all(status => status is 201 | 204 | 404 | 409 | 503)
+  })
+}
+
+test "writes that run out of time behind an import are 503, and save nothing" {
+  set_time_limit(5m)
+  with_server(() => {
+    office = county()
+    (_, statuses) = tasks.all(
+      () => import_slowly(33s),
+      () => {
+        wait(500ms)
+        tasks.map_index(3, _ => office.record("north", "2027-02-22", 100, 75))
+      },
+    )
+
+    expect statuses == [503, 503, 503] and office.total() == 400
+    expect office.record("north", "2027-02-22", 100, 75) == 204 and office.total() == 267
+  })
+}
+
+test "a clerk's slow upload doesn't hold up the court's other writes" {
+  with_server(() => {
+    office = county()
+    slow = Office { ..office, client: office.client.with_slow_body(10s) }
+    padded = mailing("north", "2027-02-22", 100, 75) + " ".repeat(each(0, 1_000_000))
+    statuses = tasks.all(
+      () => slow.send([padded]).status(),
+      () => {
+        wait(1s)
+        within_two_seconds(() => office.record("south", "2027-02-22", 100, 25))
+      },
+    )
+
+    expect statuses == (204, 204)
+  })
+}
+
+test "a batch may have 1 MiB, and any other body 64 KiB" {
+  with_server(() => {
+    office = county()
+    expect office.send([" ".repeat(1 << 20)]).status() == 413
+    expect office.set_area("north", 1, 1, " ".repeat(65_536)) == 413
+    expect admin().post("/courts", " ".repeat(65_537)).status() == 413
   })
 }
 

@@ -16,6 +16,7 @@ import ./forecasts
 import ./headcounts
 import ./plan { Plan }
 import ./progress { Count }
+import ./turns
 
 pub fn add_routes(edit router: http.Router<Text>) {
   // Ordering works out a plan, and the largest court's orders have 1,000 lines each.
@@ -24,7 +25,7 @@ pub fn add_routes(edit router: http.Router<Text>) {
     group.query("GET /courts/:court/weeks/:week/orders", list)
   })
 
-  router.with(http.Options { max_body: 1 << 20 }, group => {
+  router.with(http.Options { max_body: turns.largest_body }, group => {
     group.change("PUT /courts/:court/weeks/:week/orders/:number/returns", record_returns)
   })
 

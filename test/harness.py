@@ -93,8 +93,8 @@ class Court:
         assert status == 200, (path, status, body)
         return body
 
-    def record(self, *mailings, port=PORT):
-        return self.call("POST", "mailings", {"mailings": mailings}, port)[0]
+    def record(self, *mailings):
+        return self.call("POST", "mailings", {"mailings": mailings})[0]
 
     def plan(self):
         return tuple(line["summonses"] for line in self.get(f"weeks/{week(4)}/plan")["plan"]["areas"].values())

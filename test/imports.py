@@ -6,7 +6,7 @@ import time
 from concurrent.futures import ThreadPoolExecutor
 
 sys.dont_write_bytecode = True
-from harness import DATABASE, Court, mailing, server, week
+from harness import DATABASE, PORT, Court, mailing, psql, server, week
 
 
 def within_two_seconds(request, *arguments):
@@ -35,9 +35,12 @@ def import_while_clerks_wait(clerks, seconds):
         program.stdout.readline()
         statuses = pool.map(lambda offset: record_week(importer, offset), offsets)
         time.sleep(2)
-        assert within_two_seconds(other.plan) == (300, 100)
-        assert within_two_seconds(record_week, other, -2) == 204
-        assert program.poll() is None and program.wait() == 0
+        assert program.poll() is None
+        while program.poll() is None:  # A few writes may get through where thousands don't.
+            assert within_two_seconds(other.plan) == (300, 100)
+            for _ in range(20):
+                assert within_two_seconds(record_week, other, -2) == 204
+        assert program.returncode == 0
 
     statuses = dict(zip(offsets, statuses))
     assert set(statuses.values()) <= {204, 429, 503}, statuses
@@ -52,7 +55,25 @@ def record_with_no_import():
     assert len(weeks_recorded(court)) == 21
 
 
+def write_through_two_copies():
+    """One copy's slow write isn't taken for an import by the other, and erases none of its returns."""
+    court = Court("Slow")
+    assert court.call("POST", f"weeks/{week(4)}/orders", {"total": 400})[0] == 201
+    psql("create function dawdle() returns trigger language plpgsql as 'begin perform pg_sleep(1.5); return null; end'",
+         "create trigger dawdle after update on order_line execute function dawdle()")
+
+    def report(area, counts, port):
+        returns = {area: dict(zip(("undeliverable", "disqualified", "excused", "qualified"), counts))}
+        return court.call("PUT", f"weeks/{week(4)}/orders/1/returns", {"closed": False, "areas": returns}, port)[0]
+
+    with server(PORT + 1), ThreadPoolExecutor(2) as pool:
+        statuses = pool.map(report, ("north", "south"), ((120, 30, 20, 30), (10, 5, 5, 60)), (PORT, PORT + 1))
+        assert list(statuses) == [204, 204]
+    assert court.plan() == (41, 13)
+
+
 with server():
     import_while_clerks_wait(clerks=20, seconds=20)
     import_while_clerks_wait(clerks=100, seconds=8)
     record_with_no_import()
+    write_through_two_copies()
