@@ -839,6 +839,22 @@ test "whatever is written around a restore, only what the database holds is serv
   })
 }
 
+test "a saved plan that has been blanked is worked out again" {
+  with_server(() => {
+    office = readme_county()
+    pass_the_night()
+    expect office.is_saved()
+
+    bypass_server("update saved_plan set forecast = {each("", `{}`)}")
+    expect office.plan().status() == 200 and office.total() == 400
+    expect office.sheet()
+      == ["2027-03-08|north|North ann|300|covered|", "2027-03-08|south|South ann|100|covered|"]
+    expect office.request(next_week, 160) == 204
+    expect office.summary() == "covered: north 0+320, south 0+107; 0/1 of 641/4"
+    expect office.order(427).status() == 201
+  })
+}
+
 test "a withdrawn week has no plan, even if one was saved" {
   with_server(() => {
     office = county()
