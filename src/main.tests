@@ -855,6 +855,55 @@ test "a saved plan that has been blanked is worked out again" {
   })
 }
 
+type Place = Int where 0 <= it <= 400
+
+// Writes to each column of a saved plan. `at` is within its text, which has over 400 characters.
+fn spoilings(text: Str, n: Int, at: Place) -> List<sql.Statement> {
+  [
+    "update saved_plan set forecast = {text}",
+    "update saved_plan set forecast = left(forecast, {at}::int)",
+    "update saved_plan set forecast = forecast::jsonb #- '\{plan,areas,north}'",
+    "update saved_plan set forecast = jsonb_set(forecast::jsonb, '\{plan,total}', to_jsonb({n}))",
+    """
+      update saved_plan
+      set forecast = jsonb_set(forecast::jsonb, '\{plan,areas,north,summonses}', to_jsonb({n}))
+      """,
+    "update saved_plan set headcount = {n}",
+    "update saved_plan set history_version = {n}, areas_version = {n}, orders_version = {n}",
+  ]
+}
+
+fn spoil_saved_plan(text: Str, n: Int, at: Place) {
+  with_server(() => {
+    office = county()
+    plan = office.plan().json_at("plan")
+    pass_the_night()
+    expect office.is_saved()
+
+    bypass_server("create table unspoiled as table saved_plan")
+    for write in spoilings(text, n, at) {
+      bypass_server("delete from saved_plan")
+      bypass_server("insert into saved_plan table unspoiled")
+      _ = is_imported(write)
+      expect office.plan().status() == 200 and office.plan().json_at("plan") == plan
+      expect office.sheet().size == 2 and outcome(office.order(399)) == "409 plan_changed"
+    }
+  })
+}
+
+test "however a saved plan is spoiled, its week's plan is the same" (
+  text: Text,
+  n: Int,
+  at: Place,
+) {
+  set_time_limit(5m)
+  spoil_saved_plan(text, n, at)
+}
+
+test "so it is when what's spoiled is far out of range" {
+  spoil_saved_plan("[".repeat(100_000), each(Int.min_value(), Int.max_value()), 400)
+}
+
 test "a withdrawn week has no plan, even if one was saved" {
   with_server(() => {
     office = county()
