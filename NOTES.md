@@ -20,8 +20,9 @@
    made straight in the database. Nobody is given a plan or yields from a history that the database
    no longer holds, even after a restore and a load that follows README.md.
 6. Nobody sees or changes the data of a court that they don't work for.
-7. Another program can't store a row that the server can't read. The database holds it to the
-   routes' limits on codes, weeks, counts, duties, roles and the number of areas.
+7. Another program can't store a row that the server can't read, apart from a saved plan, which is
+   then worked out again. The database holds it to the routes' limits on codes, weeks, counts,
+   duties, roles and the number of areas.
 8. The same need is never ordered twice, even by two clerks at once.
 9. An order's summonses never change, and its number is never used again in its week, even if the
    headcount is withdrawn and entered again.

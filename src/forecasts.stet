@@ -139,8 +139,21 @@ pub fn save(edit tx: Tx, court: Court, stamped: Stamped) {
   tx.insert(plans, Saved { week, basis: stamped.basis, forecast: json.AsText(stamped.forecast) })
 }
 
+// Another program may have written these columns, so they're read as whatever they can hold.
+data Stored is Row { versions: Versions, headcount: Int, forecast: Text }
+
+// A plan that can't be read counts as none, since it can be worked out again.
 fn last_saved(edit tx: Tx, court: Court, week: Week) -> Saved? {
-  tx.one<Saved>("select * from {access.saved_plans(court)} where week = {week}")
+  // It has the stamp that it was stored with.
+  claim if succeeds and result is some(saved) {
+    any Tx.one<Stored> returned some(stored) {
+      saved.basis.versions == stored.versions and saved.basis.headcount == stored.headcount
+    }
+  }
+
+  stored = try tx.one<Stored>("select * from {access.saved_plans(court)} where week = {week}")
+  basis = Basis { versions: stored.versions, headcount: try Headcount.of(stored.headcount) }
+  Saved { week, basis, forecast: json.AsText(try json.try_decode<Forecast>(stored.forecast)) }
 }
 
 spec fn is_saved_with(forecast: Forecast, court: Court, week: Week, basis: Basis) -> Bool {
