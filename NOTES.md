@@ -1,10 +1,7 @@
 # Notes
 
 ## Open questions
-- **What if a full bundle would take an area past its eligible addresses?** The ticket on bundles
-  doesn't say, and rule 3 forbids it. So that area is sent all the addresses that it has left for the
-  week, and its last bundle is a part one. The alternative is to leave that area at the plan's count,
-  or to refuse the order.
+None.
 
 ## Rules that must always hold
 1. A week's orders and top-up together are expected to bring the jurors that the court asked for, by
