@@ -731,10 +731,9 @@ fn restore() {
   bypass_triggers("delete from mailing")
   bypass_triggers("insert into mailing table backup_mailing")
   bypass_triggers("""
-    update area set population = b.population from backup_area b
-    where (b.court_id, b.code) = (area.court_id, area.code)
-    """)
-  bypass_triggers("""
+    with areas as (
+      update area set population = b.population from backup_area b
+      where (b.court_id, b.code) = (area.court_id, area.code))
     update court set history_version = b.history_version, areas_version = b.areas_version,
       orders_version = b.orders_version
     from backup_court b where b.id = court.id
@@ -816,11 +815,12 @@ fn Office.follow(self, writes: [Write]) {
 
 // Each side of the restore begins with a load, of a figure that the other's doesn't have.
 test "whatever is written around a restore, only what the database holds is served" (
+  are_mailings_loaded: Bool,
   lost: Writes,
   kept: Writes,
 ) {
   set_time_limit(5m)
-  (wrong, right): (Write, Write) = if each(true, false) {
+  (wrong, right): (Write, Write) = if are_mailings_loaded {
     (:load_mailings(70), :load_mailings(20))
   } else {
     (:load_areas(70), :load_areas(20))
