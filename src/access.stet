@@ -149,7 +149,8 @@ pub fn memberships_for_staff(staff: Staff<Text>) -> sql.Writable<Memberships, sq
 
 pub fn memberships(member: Member) -> sql.Rows<Memberships> { Memberships.readable(member.court) }
 
-// This only chooses where a request waits. It's still admitted in its own transaction.
+// This needs no caller, so package.stet lets only turns.stet use it, to choose where a request
+// waits. The request is still admitted in its own transaction.
 pub fn works_for(account: Str, court: Int) -> Bool {
   duties = Memberships.whole().any_owner_read<Membership>(
     "court_id = {court} and account_id = {account}::text::bigint"
