@@ -73,7 +73,7 @@ None.
 - A court may have 1,000 areas, and headcounts up to 260 weeks ahead. No count that's entered may be
   over 100 million, apart from an order's total, and no batch of mailings or returns over 1 MiB.
 - Staff see a court's data only if they have a duty there. Whoever has none gets 404.
-- Staff are wholly trusted. They can give themselves a duty, or take any token but account 1's. Accounts
-  can't be removed, and an issued token ends only when its account is given another.
+- Staff are wholly trusted. They can give themselves a duty, or take any token but account 1's.
+  Accounts can't be removed, and an issued token ends only when its account is given another.
 - The print shop reads sheets by program, so codes are written as they are. A name that a spreadsheet
   would run as a formula has a `'` before it.
