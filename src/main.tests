@@ -58,8 +58,8 @@ fn with_token(name: Str, token: Str) -> TestClient {
 
 fn admin() -> TestClient { with_token("admin", admin_token) }
 
-fn add_account(name: Str) -> (Int, TestClient) {
-  body = json.object().text("name", name).text("role", "member").finish()
+fn add_account(name: Str, role: Str = "member") -> (Int, TestClient) {
+  body = json.object().text("name", name).text("role", role).finish()
   id = admin().post("/accounts", body).int_at("id")
   (id, with_token(name, admin().post("/accounts/{id}/token", "").text_at("token")))
 }
@@ -89,15 +89,9 @@ test "only staff hand out tokens, and a new token ends the last one" {
   })
 }
 
-fn add_staff(name: Str) -> TestClient {
-  body = json.object().text("name", name).text("role", "staff").finish()
-  id = admin().post("/accounts", body).int_at("id")
-  with_token(name, admin().post("/accounts/{id}/token", "").text_at("token"))
-}
-
 test "account 1 can't be given a token" {
   with_server(() => {
-    ((_, ann), bo) = (add_account("Ann"), add_staff("Bo"))
+    ((_, ann), (_, bo)) = (add_account("Ann"), add_account("Bo", "staff"))
     for staff in [admin(), bo] {
       expect outcome(staff.post("/accounts/1/token", "")) == "409 uses_admin_token"
     }
@@ -130,7 +124,7 @@ test "whatever tokens there have been, only today's ADMIN_TOKEN signs in as acco
 ) {
   set_time_limit(5m)
   with_server(() => {
-    _ = (add_account("Ann"), add_staff("Bo"))
+    _ = (add_account("Ann"), add_account("Bo", "staff"))
     court = add_court("Superior")
     expect set_duty(court, 1, "clerk").status() == 204  // Only account 1 can read its members.
 
@@ -167,7 +161,7 @@ test "whatever tokens there have been, only today's ADMIN_TOKEN signs in as acco
 
 test "only staff list the accounts, and see just their ids, names and roles" {
   with_server(() => {
-    ((_, ann), bo) = (add_account("Ann"), add_staff("Bo"))
+    ((_, ann), (_, bo)) = (add_account("Ann"), add_account("Bo", "staff"))
     first_two = `{"id":1,"name":"admin","role":"staff"},{"id":2,"name":"Ann","role":"member"}`
     third = `{"id":3,"name":"Bo","role":"staff"}`
     for staff in [admin(), bo] {
@@ -278,17 +272,25 @@ test "when two clerks add the last area that fits, only one does" {
 
 // ## Mailings
 
-// Of its summonses, one is undeliverable, two are disqualified and three are excused.
-fn mailing(area: Str, week: Str, mailed: Int, qualified: Int) -> Text {
+// Undeliverable, disqualified, excused and qualified.
+type Back = (Int, Int, Int, Int)
+
+fn mailing_with(area: Str, week: Str, mailed: Int, back: Back) -> Text {
+  (undeliverable, disqualified, excused, qualified) = back
   json.object()
     .text("area", area)
     .text("week", week)
     .int("mailed", mailed)
-    .int("undeliverable", 1)
-    .int("disqualified", 2)
-    .int("excused", 3)
+    .int("undeliverable", undeliverable)
+    .int("disqualified", disqualified)
+    .int("excused", excused)
     .int("qualified", qualified)
     .finish()
+}
+
+// Of its summonses, one is undeliverable, two are disqualified and three are excused.
+fn mailing(area: Str, week: Str, mailed: Int, qualified: Int) -> Text {
+  mailing_with(area, week, mailed, (1, 2, 3, qualified))
 }
 
 fn Office.send(self, batch: [Text]) -> Reply {
@@ -447,14 +449,17 @@ test "clerks keep the records, and schedulers set the headcounts" {
 
 const next_week: Str = "2027-03-08"
 
-// Three summonses go north for each that goes south, and the four bring one and a half jurors.
+// README.md's court, in whose history every summons came back. Three summonses go north for each
+// that goes south, and the four bring one and a half jurors.
 fn county(name: Str = "ann") -> Office {
   office = open_office(name)
   expect office.set_area("north", 30_000, 600, "North {name}") == 204
   expect office.set_area("south", 10_000, 300, "South {name}") == 204
-  expect office.record("north", "2027-02-15", 100, 25) == 204
-  expect office.record("south", "2027-02-15", 100, 75) == 204
-  expect office.request(next_week, 150) == 204
+  history = [
+    mailing_with("north", "2027-02-15", 100, (30, 20, 25, 25)),
+    mailing_with("south", "2027-02-15", 100, (10, 5, 10, 75)),
+  ]
+  expect office.send(history).status() == 204 and office.request(next_week, 150) == 204
   office
 }
 
@@ -749,7 +754,7 @@ fn load_north(qualified: Int) {
 
 test "a load that's done again after a restore replaces the first in yields, plans and orders" {
   with_server(() => {
-    office = readme_county()
+    office = county()
     back_up()
     load_north(725)
     expect office.summary() == "covered: north 0+150, south 0+50; 0/1 of 150/1"
@@ -779,7 +784,9 @@ type Writes = List<Write> where it.size <= 2
 
 fn Office.write(self, write: Write) {
   match write {
-    :load_mailings(n) => bypass_triggers("update mailing set qualified = {n}")
+    :load_mailings(n) => bypass_triggers(
+      "update mailing set undeliverable = 1, disqualified = 2, excused = 3, qualified = {n}"
+    )
     :load_areas(n) => bypass_triggers("update area set population = {n} where code = 'north'")
     :record(n) => expect @record("south", "2027-02-22", 100, n) == 204
     :set_area(n) => expect @set_area("south", n, 300) == 204
@@ -841,7 +848,7 @@ test "whatever is written around a restore, only what the database holds is serv
 
 test "a saved plan that has been blanked is worked out again" {
   with_server(() => {
-    office = readme_county()
+    office = county()
     pass_the_night()
     expect office.is_saved()
 
@@ -921,8 +928,10 @@ fn outcome(reply: Reply) -> Text {
   if reply.status() == 409 { "409 {reply.text_at("code")}" } else { "{reply.status()}" }
 }
 
-fn Office.order(self, total: Int, week: Str = next_week) -> Reply {
-  @client.post("{@court}/weeks/{week}/orders", json.object().int("total", total).finish())
+// `bundle` is JSON, so that it can be something other than a whole number.
+fn Office.order(self, total: Int, week: Str = next_week, bundle: Str? = none) -> Reply {
+  extra = if bundle is some(size) { ",\"bundle\":{size}" } else { "" }
+  @client.post("{@court}/weeks/{week}/orders", "\{\"total\":{total}{extra}}")
 }
 
 // Returns the plan's status, each area's ordered summonses and top-up, and both expectations.
@@ -932,26 +941,13 @@ fn Office.summary(self, week: Str = next_week) -> Text {
   "{plan.status.name}: {lines}; {plan.expected_from_orders} of {plan.expected_qualified}"
 }
 
-// Every summons in the history of this one came back.
-fn readme_county() -> Office {
-  office = county()
-  history: List<Text> = [
-    `{"area":"north","week":"2027-02-15","mailed":100,`
-      + `"undeliverable":30,"disqualified":20,"excused":25,"qualified":25}`,
-    `{"area":"south","week":"2027-02-15","mailed":100,`
-      + `"undeliverable":10,"disqualified":5,"excused":10,"qualified":75}`,
-  ]
-  expect office.send(history).status() == 204
-  office
-}
-
 const first_order: Text = `{"number":1,"closed":false,"total":400,"areas":{`
   + `"north":{"summonses":300,"undeliverable":0,"disqualified":0,"excused":0,"qualified":0},`
   + `"south":{"summonses":100,"undeliverable":0,"disqualified":0,"excused":0,"qualified":0}}}`
 
 test "a plan is ordered by its total, and then there's nothing more to mail" {
   with_server(() => {
-    office = readme_county()
+    office = county()
     if each(true, false) { pass_the_night() }
     expect outcome(office.order(399)) == "409 plan_changed"
     expect outcome(office.order(0)) == "409 plan_changed"
@@ -969,7 +965,7 @@ test "a plan is ordered by its total, and then there's nothing more to mail" {
 
 test "only an upcoming week that has a headcount can be ordered" {
   with_server(() => {
-    office = readme_county()
+    office = county()
     expect office.order(400, "2027-03-15").status() == 404
     expect office.get("weeks/2027-03-15/orders").status() == 404
     skip(day * 7)
@@ -980,7 +976,7 @@ test "only an upcoming week that has a headcount can be ordered" {
 
 test "of twenty clerks who order a plan at once, just one does" {
   with_server(() => {
-    office = readme_county()
+    office = county()
     outcomes = tasks.map_index(20, _ => outcome(office.order(400)))
     expect outcomes.count(it => it == "201") == 1
     expect outcomes.count(it => it == "409 plan_changed") == 19
@@ -990,7 +986,7 @@ test "of twenty clerks who order a plan at once, just one does" {
 
 test "a week's orders and its top-up share its addresses" {
   with_server(() => {
-    office = readme_county()
+    office = county()
     limits = `{"north":"out_of_addresses","south":"out_of_addresses"}`
     expect office.order(400).status() == 201 and office.request(next_week, 376) == 204
     expect office.summary() == "short: north 300+300, south 100+200; 150/1 of 375/1"
@@ -1008,10 +1004,9 @@ test "a week's orders and its top-up share its addresses" {
 
 test "an area that's behind catches up first, and an order leaves out those that are sent nothing" {
   with_server(() => {
-    office = readme_county()
+    office = county()
     expect office.order(400).status() == 201 and office.set_area("east", 10_000, 500) == 204
-    history = `{"area":"east","week":"2027-02-15","mailed":100,`
-      + `"undeliverable":50,"disqualified":0,"excused":0,"qualified":50}`
+    history = mailing_with("east", "2027-02-15", 100, (50, 0, 0, 50))
     expect office.send([history]).status() == 204 and office.request(next_week, 170) == 204
     expect office.summary() == "covered: east 0+40, north 300+0, south 100+0; 150/1 of 170/1"
 
@@ -1028,7 +1023,7 @@ test "an area that's behind catches up first, and an order leaves out those that
 
 test "a week keeps its headcount, and an area stays, for as long as they have orders" {
   with_server(() => {
-    office = readme_county()
+    office = county()
     expect office.set_area("new", 10_000, 500) == 204 and office.set_area("tiny", 1, 1) == 204
     expect office.order(500).status() == 201 and office.request("2027-03-15", 1) == 204
     for path in ["weeks/{next_week}", "areas/new", "areas/north"] {
@@ -1045,7 +1040,7 @@ fn Office.cancel(self, number: Int, week: Str = next_week) -> Text {
 
 test "a canceled order is wanted again, and its number is never reused" {
   with_server(() => {
-    office = readme_county()
+    office = county()
     expect office.order(400).status() == 201
     if each(true, false) { pass_the_night() }
     expect office.cancel(1) == "204" and office.cancel(1) == "404"
@@ -1062,7 +1057,7 @@ test "a canceled order is wanted again, and its number is never reused" {
 
 test "an order that's retried under its key is placed once, even if it has since been canceled" {
   with_server(() => {
-    office = readme_county()
+    office = county()
     keyed = Office {
       court: office.court,
       client: office.client.with_header("idempotency-key", "a"),
@@ -1088,7 +1083,7 @@ fn Office.order_sheet(self, number: Int, week: Str = next_week) -> List<Text> {
 
 test "an order's sheet has its own summonses by code, whatever has changed since" {
   with_server(() => {
-    office = readme_county()
+    office = county()
     expect office.set_area("02134", 10_000, 500, "=Allston") == 204
     expect office.order(500).status() == 201 and office.request(next_week, 300) == 204
     expect office.order(500).status() == 201 and office.set_area("south", 1, 0, "Southside") == 204
@@ -1107,9 +1102,6 @@ test "an order's sheet has its own summonses by code, whatever has changed since
 }
 
 // ## An order's returns
-
-// Undeliverable, disqualified, excused and qualified.
-type Back = (Int, Int, Int, Int)
 
 fn returns_body(is_closed: Bool, returns: [(Str, Back)]) -> Text {
   var by_code = json.object()
@@ -1142,7 +1134,7 @@ fn no_returns() -> List<(Str, Back)> { [("north", (0, 0, 0, 0)), ("south", (0, 0
 
 test "low returns call for a top-up, and count in the yields only while their order is closed" {
   with_server(() => {
-    (office, other_week) = (readme_county(), "2027-03-15")
+    (office, other_week) = (county(), "2027-03-15")
     has_nights = each(true, false)
     (yields, mailings) = (office.get("yields").body, office.get("mailings").body)
     expect office.request(other_week, 150) == 204 and office.order(400).status() == 201
@@ -1178,8 +1170,7 @@ test "low returns call for a top-up, and count in the yields only while their or
 test "returns stand for the summonses that will never come back too" {
   with_server(() => {
     office = open_office()
-    history = `{"area":"a","week":"2027-02-15","mailed":100,`
-      + `"undeliverable":20,"disqualified":10,"excused":10,"qualified":40}`
+    history = mailing_with("a", "2027-02-15", 100, (20, 10, 10, 40))
     expect office.set_area("a", 5_000, 1_000) == 204 and office.send([history]).status() == 204
     expect office.request(next_week, 40) == 204 and office.order(100).status() == 201
 
@@ -1192,7 +1183,7 @@ test "returns stand for the summonses that will never come back too" {
 
 test "an area's returns replace its last ones, even after its week has begun" {
   with_server(() => {
-    office = readme_county()
+    office = county()
     expect office.order(400).status() == 201 and office.report(1, low_returns()) == 204
     skip(day * 7)
     expect office.report(1, [("south", (1, 2, 3, 94))], is_closed: true) == 204
@@ -1226,7 +1217,7 @@ fn back_from(listed: Reply, index: Int, code: Str) -> Back {
 
 // The week's 400 are ordered, and each area's low returns are recorded by a request of their own.
 fn reported_apart(is_at_once: Bool = false) -> Office {
-  (office, low) = (readme_county(), low_returns())
+  (office, low) = (county(), low_returns())
   expect office.order(400).status() == 201
   statuses = if is_at_once {
     tasks.map_index(2, i => office.report(1, [low[i]]))
@@ -1277,7 +1268,7 @@ test "four zeros clear an area's returns, and no other's" {
 
 test "one area's bad returns refuse them all, and the reply says which" {
   with_server(() => {
-    office = readme_county()
+    office = county()
     expect office.order(400).status() == 201 and office.set_area("west", 1, 1) == 204
     path = "{office.court}/{week_orders}/1/returns"
     refused: List<(Str, Back)> = [
@@ -1313,7 +1304,7 @@ test "one area's bad returns refuse them all, and the reply says which" {
 
 test "an order can't be canceled while it's closed or has a return of any kind" {
   with_server(() => {
-    office = readme_county()
+    office = county()
     expect office.order(400).status() == 201
     for back in [(1, 0, 0, 0), (0, 1, 0, 0), (0, 0, 1, 0), (0, 0, 0, 1)] {
       expect office.report(1, [("south", back)]) == 204 and office.cancel(1) == "409 has_returns"
@@ -1327,7 +1318,7 @@ test "an order can't be canceled while it's closed or has a return of any kind" 
 
 test "clerks change orders, any member reads them, and nobody else does either" {
   with_server(() => {
-    court = readme_county().court
+    court = county().court
     clerk = Office { court, client: hire(court, "cy", "clerk") }
     scheduler = Office { court, client: hire(court, "di", "scheduler") }
     outsider = Office { court, client: open_office("bo").client }
@@ -1345,7 +1336,7 @@ test "clerks change orders, any member reads them, and nobody else does either" 
 
 test "an open order leaves the kept yields alone" {
   with_server(() => {
-    office = readme_county()
+    office = county()
     expect office.get("yields").int_at("areas.0.excused") == 25
 
     // This only shows once the history is read again.
@@ -1359,11 +1350,6 @@ test "an open order leaves the kept yields alone" {
 
 // ## Bundles
 
-// The size is JSON, so that it can be something other than a whole number.
-fn Office.order_bundles(self, total: Int, size: Str, week: Str = next_week) -> Reply {
-  @client.post("{@court}/weeks/{week}/orders", "\{\"total\":{total},\"bundle\":{size}}")
-}
-
 // Returns a new order's number, each area's summonses, and its total.
 fn placed(reply: Reply) -> Text {
   expect reply.status() == 201
@@ -1375,14 +1361,14 @@ fn placed(reply: Reply) -> Text {
 
 test "an order fills its bundles, and later plans count them until it's canceled" {
   with_server(() => {
-    office = readme_county()
+    office = county()
     has_nights = each(true, false)
     if has_nights { pass_the_night() }
 
     order = `{"number":1,"closed":false,"total":440,"areas":{`
       + `"north":{"summonses":320,"undeliverable":0,"disqualified":0,"excused":0,"qualified":0},`
       + `"south":{"summonses":120,"undeliverable":0,"disqualified":0,"excused":0,"qualified":0}}}`
-    reply = office.order_bundles(400, "40")
+    reply = office.order(400, bundle: "40")
     expect reply.status() == 201 and reply.body.trim() == order
     expect office.get(week_orders).json_at("items") == "[{order}]"
     expect office.order_sheet(1)
@@ -1391,8 +1377,8 @@ test "an order fills its bundles, and later plans count them until it's canceled
 
     expect office.summary() == "covered: north 320+0, south 120+0; 170/1 of 170/1"
     expect office.total() == 0
-    expect outcome(office.order_bundles(400, "40")) == "409 plan_changed"
-    expect outcome(office.order_bundles(0, "40")) == "409 nothing_to_mail"
+    expect outcome(office.order(400, bundle: "40")) == "409 plan_changed"
+    expect outcome(office.order(0, bundle: "40")) == "409 nothing_to_mail"
 
     expect office.cancel(1) == "204"
     expect office.summary() == "covered: north 0+300, south 0+100; 0/1 of 150/1"
@@ -1402,44 +1388,44 @@ test "an order fills its bundles, and later plans count them until it's canceled
 
 test "a count that already fills its bundles stays as it is" {
   with_server(() => {
-    expect readme_county().order_bundles(400, each("50", "1")).body.trim() == first_order
+    expect county().order(400, bundle: each("50", "1")).body.trim() == first_order
   })
 }
 
 test "an order in bundles gives the plan's own total, and a size from 1 to 1,000" {
   with_server(() => {
-    office = readme_county()
-    expect outcome(office.order_bundles(440, "40")) == "409 plan_changed"
+    office = county()
+    expect outcome(office.order(440, bundle: "40")) == "409 plan_changed"
     for size in ["0", "-5", "1001", "2.5", `"40"`, "null", "true", "[40]", "9".repeat(30)] {
-      for total in [400, 399] { expect office.order_bundles(total, size).status() == 400 }
-      expect office.order_bundles(400, size, "2027-03-01").status() == 400  // It has begun.
+      for total in [400, 399] { expect office.order(total, bundle: size).status() == 400 }
+      expect office.order(400, "2027-03-01", bundle: size).status() == 400  // It has begun.
     }
 
     expect office.get(week_orders).json_at("items") == "[]"
     expect office.order(400).body.trim() == first_order
-    expect office.order_bundles(0, "0").status() == 400  // There's nothing to mail.
+    expect office.order(0, bundle: "0").status() == 400  // There's nothing to mail.
   })
 }
 
 test "an order in bundles is placed once under its key, which no other size can use" {
   with_server(() => {
-    office = readme_county()
+    office = county()
     keyed = Office { ..office, client: office.client.with_header("idempotency-key", "a") }
     for _ in 0..2 {
-      expect placed(keyed.order_bundles(400, "40")) == "1: north 320, south 120; 440"
+      expect placed(keyed.order(400, bundle: "40")) == "1: north 320, south 120; 440"
     }
 
-    expect outcome(keyed.order_bundles(400, "50")) == "409 key_reused"
-    expect outcome(keyed.order_bundles(400, "0")) == "400"
+    expect outcome(keyed.order(400, bundle: "50")) == "409 key_reused"
+    expect outcome(keyed.order(400, bundle: "0")) == "400"
   })
 }
 
 test "a top-up is rounded by itself, whatever was ordered before" {
   with_server(() => {
-    office = readme_county()
+    office = county()
     expect office.order(400).status() == 201 and office.report(1, low_returns()) == 204
     expect office.summary() == "covered: north 300+41, south 100+13; 130/1 of 150/1"
-    expect placed(office.order_bundles(54, "40")) == "2: north 80, south 40; 120"
+    expect placed(office.order(54, bundle: "40")) == "2: north 80, south 40; 120"
     expect office.summary() == "covered: north 380+0, south 140+0; 180/1 of 180/1"
     expect office.total() == 0
   })
@@ -1447,18 +1433,18 @@ test "a top-up is rounded by itself, whatever was ordered before" {
 
 test "shares run on from the extra summonses, and an area that's sent nothing gets no bundle" {
   with_server(() => {
-    office = readme_county()
-    expect office.order_bundles(400, "40").status() == 201 and office.request(next_week, 180) == 204
+    office = county()
+    expect office.order(400, bundle: "40").status() == 201 and office.request(next_week, 180) == 204
     expect office.summary() == "covered: north 320+40, south 120+0; 170/1 of 180/1"
-    expect placed(office.order_bundles(40, "25")) == "2: north 50; 50"
+    expect placed(office.order(40, bundle: "25")) == "2: north 50; 50"
     expect office.summary() == "covered: north 370+0, south 120+0; 365/2 of 365/2"
   })
 }
 
 test "an order's returns and the court's yields go by its rounded counts" {
   with_server(() => {
-    office = readme_county()
-    expect office.order_bundles(400, "40").status() == 201
+    office = county()
+    expect office.order(400, bundle: "40").status() == 201
     expect office.report(1, [("south", (31, 0, 0, 90))]) == 400
     returns: List<(Str, Back)> = [("north", (240, 0, 0, 80)), ("south", (30, 0, 0, 90))]
     expect office.report(1, returns, is_closed: true) == 204
@@ -1471,7 +1457,7 @@ test "an order's returns and the court's yields go by its rounded counts" {
 
 test "a bundle is filled only as far as its area has addresses" {
   with_server(() => {
-    office = readme_county()
+    office = county()
     for (addresses, order) in [
       (100, "1: north 320, south 100; 420"),
       (119, "2: north 320, south 119; 439"),
@@ -1479,30 +1465,30 @@ test "a bundle is filled only as far as its area has addresses" {
       (121, "4: north 320, south 120; 440"),
     ] {
       expect office.set_area("south", 10_000, addresses) == 204
-      reply = office.order_bundles(400, "40")
+      reply = office.order(400, bundle: "40")
       expect placed(reply) == order and office.cancel(reply.int_at("number")) == "204"
     }
 
-    expect placed(office.order_bundles(400, "1000")) == "5: north 600, south 121; 721"
+    expect placed(office.order(400, bundle: "1000")) == "5: north 600, south 121; 721"
   })
 }
 
 test "the week's earlier orders use up those addresses too" {
   with_server(() => {
-    office = readme_county()
+    office = county()
     expect office.order(400).status() == 201 and office.report(1, low_returns()) == 204
-    expect placed(office.order_bundles(54, "250")) == "2: north 250, south 200; 450"
+    expect placed(office.order(54, bundle: "250")) == "2: north 250, south 200; 450"
 
     expect office.request(next_week, 400) == 204
-    expect placed(office.order_bundles(50, "40")) == "3: north 50; 50"
+    expect placed(office.order(50, bundle: "40")) == "3: north 50; 50"
     expect office.summary() == "short: north 600+0, south 300+0; 355/1 of 355/1"
   })
 }
 
 test "of twenty clerks who order in different bundles at once, just one does" {
   with_server(() => {
-    office = readme_county()
-    replies = tasks.map_index(20, i => office.order_bundles(400, "{30 + i}"))
+    office = county()
+    replies = tasks.map_index(20, i => office.order(400, bundle: "{30 + i}"))
     expect replies.count(reply => outcome(reply) == "409 plan_changed") == 19
     for i, reply in replies {
       if reply.status() != 201 { continue }
@@ -1539,7 +1525,10 @@ fn offer_number(office: Office, n: Int) {
     == (office.set_area("north", 1, n) == 204)
   expect is_imported("update request set headcount = {n} where court_id = 2")
     == (office.request(next_week, n) == 204)
-  expect is_imported("update mailing set mailed = {n}, qualified = 0 where court_id = 2")
+  expect is_imported("""
+    update mailing set mailed = {n}, undeliverable = 1, disqualified = 2, excused = 3, qualified = 0
+    where court_id = 2
+    """)
     == (office.record("north", "2027-02-15", n, 0) == 204)
 }
 
@@ -1627,7 +1616,7 @@ fn is_order_imported(number: Int, area: Str, summonses: Int) -> Bool {
 
 test "an imported order keeps to its area's addresses, and uses up its number" {
   with_server(() => {
-    office = readme_county()
+    office = county()
     expect office.order(400).status() == 201
     for summonses in [-1, 0, 201, shares.max_people + 1] {
       expect not is_order_imported(7, "south", summonses)
@@ -1644,7 +1633,7 @@ test "an imported order keeps to its area's addresses, and uses up its number" {
 
 test "the database takes just the returns that the route takes, and no change to the summonses" {
   with_server(() => {
-    office = readme_county()
+    office = county()
     expect office.order(400).status() == 201 and office.set_area("south", 10_000, 50) == 204
     for n in [-1, 0, 97, 98, shares.max_people + 1] {
       for back in [(n, 1, 1, 1), (1, n, 1, 1), (1, 1, n, 1), (1, 1, 1, n)] {
@@ -1683,7 +1672,7 @@ fn outside_order_writes() -> List<(sql.Statement, Text, Int)> {
 test "every plan counts a change to an order that's made straight in the database" {
   set_time_limit(5m)
   with_server(() => {
-    (office, other_week) = (readme_county(), "2027-03-15")
+    (office, other_week) = (county(), "2027-03-15")
     expect office.request(other_week, 150) == 204
     expect office.order(400).status() == 201 and office.report(1, low_returns()) == 204
     expect office.order(54).status() == 201
@@ -1792,7 +1781,7 @@ fn order_reloads() -> List<(sql.Statement, sql.Statement, Bool)> {
 
 test "nor does one that reloads the orders have their need ordered again" {
   with_server(() => {
-    office = readme_county()
+    office = county()
     expect office.order(400).status() == 201
     bypass_server("create table old_order as table mail_order")
     bypass_server("create table old_line as table order_line")
@@ -2140,7 +2129,7 @@ fn PlainCourt.act(edit self, office: Office, action: Action) {
 fn PlainCourt.order(edit self, office: Office, bundle: Int?) {
   top_up = @deal()
   reply = if bundle is some(size) {
-    office.order_bundles(top_up.counts.sum(), "{size}", far_week)
+    office.order(top_up.counts.sum(), far_week, bundle: "{size}")
   } else {
     office.order(top_up.counts.sum(), far_week)
   }
@@ -2373,7 +2362,7 @@ test "whatever fails, a plan follows the history that was saved" {
 test "whatever fails, an order is placed whole or not at all, and trying again doesn't double it" {
   set_time_limit(5m)
   with_server(() => {
-    office = readme_county()
+    office = county()
     reply = simulate(() => office.order(400))
     is_placed = office.get(week_orders).int_at("items.size") == 1
     expect is_placed or reply.end is not :status(201)
@@ -2399,7 +2388,7 @@ fn overlap(first: concurrent fn() -> Text, second: concurrent fn() -> Text) -> (
 
 test "a week isn't both ordered and withdrawn" {
   with_server(() => {
-    office = readme_county()
+    office = county()
     outcomes = overlap(
       () => outcome(office.order(400)),
       () => outcome(office.client.delete("{office.court}/weeks/{next_week}")),
@@ -2410,7 +2399,7 @@ test "a week isn't both ordered and withdrawn" {
 
 test "an order that races a loss of addresses is either first or refused" {
   with_server(() => {
-    office = readme_county()
+    office = county()
     outcomes =
       overlap(() => outcome(office.order(400)), () => "{office.set_area("north", 30_000, 0)}")
     expect outcomes is ("201" | "409 plan_changed", "204")
@@ -2420,7 +2409,7 @@ test "an order that races a loss of addresses is either first or refused" {
 
 test "returns that were accepted are never lost to a cancellation" {
   with_server(() => {
-    office = readme_county()
+    office = county()
     expect office.order(400).status() == 201
     outcomes = overlap(() => "{office.report(1, low_returns())}", () => office.cancel(1))
     expect outcomes is ("204", "409 has_returns") | ("404", "204")
