@@ -1,7 +1,6 @@
 // These tests run the real server beside an empty database, on a simulated network and clock.
 import csv
 import json
-import keys { FakeKeys }
 import sql
 import tasks
 import time
@@ -18,16 +17,22 @@ import ./shares
 with scenarios
 
 const admin_token: Str = "the admin's token for tests"
-
-// The test database accepts any client, so its password is empty.
-with Keys, KeyChecks =
-  FakeKeys.with_keys([("DATABASE_URL", "".bytes), ("ADMIN_TOKEN", admin_token.bytes)])
+const token_setting: Text = "ADMIN_TOKEN={admin_token}"
 
 // The clock starts at 09:00 UTC on Monday 2027-03-01.
 fn with_server(scene: fn()) { with_settings([], scene) }
 
 fn with_settings(variables: [Str], scene: fn()) {
-  test_db.run(main, database.Migrations.steps, settings: variables, scene)
+  test_db.run(main, database.Migrations.steps, settings: [token_setting[..]] + variables, scene)
+}
+
+// The last build that had no orders ran this many migrations. The next is "create_order".
+const steps_before_orders = 27
+
+// The server starts on that build's database, with these rows in it, and so has to upgrade it.
+fn with_older_database(rows: [Sql], scene: fn()) {
+  older = database.Migrations.steps[..steps_before_orders]
+  test_db.run(main, older, settings: [token_setting], inserts: rows, scene)
 }
 
 // Time passes quickest while the server is off.
@@ -107,7 +112,7 @@ const older_tokens: Sql = """
   """
 
 test "a token that an older build issued for account 1 is refused, and the others' still work" {
-  test_db.run(main, database.Migrations.steps[..27], inserts: [older_tokens], () => {
+  with_older_database([older_tokens], () => {
     expect with_token("Ann", "an older token for Ann").get("/courts").status() == 200
     expect with_token("thief", "an older token for admin").get("/courts").status() == 401
   })
@@ -144,8 +149,7 @@ test "whatever tokens there have been, only today's ADMIN_TOKEN signs in as acco
           tokens.push(token)
         }
         :change_setting => {
-          Keys.put("ADMIN_TOKEN", token.bytes)
-          start([])
+          start(["ADMIN_TOKEN={token}"])
           setting = token
           tokens.push(token)
         }
@@ -647,7 +651,7 @@ fn outside_writes() -> List<(sql.Statement, Int)> {
   ]
 }
 
-test "nor is it served after a change that's made straight in the database" {
+test "a saved plan isn't served after a change that's made straight in the database" {
   with_server(() => {
     office = county()
     expect office.set_area("new", 10_000, 500) == 204
@@ -907,7 +911,7 @@ test "however a saved plan is spoiled, its week's plan is the same" (
   spoil_saved_plan(text, n, at)
 }
 
-test "so it is when what's spoiled is far out of range" {
+test "a saved plan that's spoiled with values far out of range leaves its week's plan the same" {
   spoil_saved_plan("[".repeat(100_000), each(Int.min_value(), Int.max_value()), 400)
 }
 
@@ -1693,7 +1697,7 @@ test "every plan counts a change to an order that's made straight in the databas
 // database allowed it.
 fn during_reload(empty: sql.Statement, fill: sql.Statement, read: concurrent fn()) -> Bool {
   (is_reloaded, _) = tasks.all(
-    () => reload(empty, fill),
+    () => import_slowly(empty, 1s, last: fill),
     () => {
       wait(500ms)
       read()
@@ -1703,15 +1707,17 @@ fn during_reload(empty: sql.Statement, fill: sql.Statement, read: concurrent fn(
   is_reloaded
 }
 
-fn reload(empty: sql.Statement, fill: sql.Statement, pause: Duration = 1s) -> Bool {
+// Runs `first`, and keeps its transaction open for the pause, before any `last` and the commit.
+// Returns whether the database allowed it.
+fn import_slowly(first: sql.Statement, pause: Duration, last: sql.Statement? = none) -> Bool {
   with db.Pool = db.new_pool(), db.Db = test_db.of_scene() {
     db.transaction(tx => {
-      _ = tx.execute_and_count(empty)
+      _ = tx.execute_and_count(first)
 
       // A transaction can't sleep, but each round trip takes time.
       until = Clock.now() + pause
       while Clock.now() < until { _ = tx.execute_and_count("select 1") }
-      _ = tx.execute_and_count(fill)
+      if last is some(statement) { _ = tx.execute_and_count(statement) }
     }) catch _ {
       return false
     }
@@ -1779,7 +1785,7 @@ fn order_reloads() -> List<(sql.Statement, sql.Statement, Bool)> {
   ]
 }
 
-test "nor does one that reloads the orders have their need ordered again" {
+test "a transaction that reloads the orders doesn't have their need ordered again" {
   with_server(() => {
     office = county()
     expect office.order(400).status() == 201
@@ -1814,7 +1820,7 @@ fn court_writes() -> List<(Str, Str, Text)> {
 }
 
 // Writes every row of the first court, and commits after the pause.
-fn import_slowly(pause: Duration) -> Bool {
+fn lock_first_court(pause: Duration) -> Bool {
   rewrite: sql.Statement = """
     with members as (update membership set duty = duty where court_id = 1),
       areas as (update area set name = name where court_id = 1),
@@ -1822,7 +1828,7 @@ fn import_slowly(pause: Duration) -> Bool {
       orders as (update mail_order set closed = closed where court_id = 1)
     update request set headcount = headcount where court_id = 1
     """
-  reload(rewrite, "select 1", pause)
+  import_slowly(rewrite, pause)
 }
 
 fn within_two_seconds(request: fn() -> Int) -> Int {
@@ -1843,7 +1849,7 @@ test "whichever of a court's writes wait for its import, nobody outside it is he
     (method, path, body) = writes[each(0..writes.size)]
     client = if path.starts_with("members") { admin() } else { office.client }
     (is_saved, statuses, _) = tasks.all(
-      () => import_slowly(4s),
+      () => lock_first_court(4s),
       () => {
         wait(500ms)
 
@@ -1875,7 +1881,7 @@ test "writes that run out of time behind an import are 503, and save nothing" {
   with_server(() => {
     office = county()
     (_, statuses) = tasks.all(
-      () => import_slowly(33s),
+      () => lock_first_court(33s),
       () => {
         wait(500ms)
         tasks.map_index(3, _ => office.record("north", "2027-02-22", 100, 75))
@@ -1928,8 +1934,7 @@ const older_rows: Sql = """
   """
 
 test "a database from before there were orders opens, and its saved plan can be read and ordered" {
-  older = database.Migrations.steps[..27]
-  test_db.run(main, older, inserts: [older_rows], () => {
+  with_older_database([older_rows], () => {
     office = Office { court: "/courts/1", client: admin() }
     expect office.summary() == "covered: a 0+10; 0/1 of 5/1"
 
@@ -1947,8 +1952,7 @@ const other_history: Sql = """
   """
 
 test "a plan that an older build saved from a history that's gone isn't served" {
-  older = database.Migrations.steps[..27]
-  test_db.run(main, older, inserts: [older_rows, other_history], () => {
+  with_older_database([older_rows, other_history], () => {
     office = Office { court: "/courts/1", client: admin() }
     expect office.summary() == "covered: a 0+20; 0/1 of 5/1"
   })
@@ -2301,19 +2305,25 @@ test "after any changes, the plan and its sheet agree with a plain model" (actio
   follow_model(opening(), actions)
 }
 
-test "so do they in a week that has orders" (actions: Actions) {
+test "plans and sheets agree with a plain model in a week that has orders" (actions: Actions) {
   set_time_limit(5m)
   ordering: List<Action> = [:order, :report(1, false, :second, 3, 9), :request(6), :order, :night]
   follow_model(opening() + ordering, actions)
 }
 
-test "so do they after an order in bundles" (size: BundleSize, actions: Actions) {
+test "plans and sheets agree with a plain model after an order in bundles" (
+  size: BundleSize,
+  actions: Actions,
+) {
   set_time_limit(5m)
   ordering: List<Action> = [:order_bundles(size), :request(8), :night]
   follow_model(opening() + ordering, actions)
 }
 
-test "so do they once several areas have returns" (is_closed: Bool, actions: Actions) {
+test "plans and sheets agree with a plain model once several areas have returns" (
+  is_closed: Bool,
+  actions: Actions,
+) {
   set_time_limit(5m)
   ordering: List<Action> = [
     :order,
