@@ -1,28 +1,29 @@
 // These tests run the real server beside an empty database, on a simulated network and clock.
-import csv
 import json
 import sql
 import tasks
-import time
 import server/access_test { Customer }
 import server/db { Schema }
-import server/scenarios {
-  Reply, TestClient, anonymous, as_user, becomes_true, checkpoint, day, kill, move_clock, start,
-  wait,
-}
+import server/scenarios { Reply, anonymous, becomes_true, checkpoint, day, move_clock, start, wait }
 import server/test_db
 import server/two_worlds
 import ./shares
+import ./scenes/helpers {
+  Back, Office, add_account, add_court, admin, back_from, county, first_order, hire, low_returns,
+  mailing, mailing_with, next_week, no_returns, open_office, outcome, pass_another_night,
+  pass_the_night, returns_body, set_duty, skip, week_orders, with_token,
+}
+import ./scenes/other_program { bypass_server, bypass_triggers, import_slowly, is_imported }
 
 with scenarios
 
-const admin_token: Str = "the admin's token for tests"
+pub const admin_token: Str = "the admin's token for tests"
 const token_setting: Text = "ADMIN_TOKEN={admin_token}"
 
 // The clock starts at 09:00 UTC on Monday 2027-03-01.
-fn with_server(scene: fn()) { with_settings([], scene) }
+pub fn with_server(scene: fn()) { with_settings([], scene) }
 
-fn with_settings(variables: [Str], scene: fn()) {
+pub fn with_settings(variables: [Str], scene: fn()) {
   test_db.run(main, database.Migrations.steps, settings: [token_setting[..]] + variables, scene)
 }
 
@@ -30,58 +31,9 @@ fn with_settings(variables: [Str], scene: fn()) {
 const steps_before_orders = 27
 
 // The server starts on that build's database, with these rows in it, and so has to upgrade it.
-fn with_older_database(rows: [Sql], scene: fn()) {
+pub fn with_older_database(rows: [Sql], scene: fn()) {
   older = database.Migrations.steps[..steps_before_orders]
   test_db.run(main, older, settings: [token_setting], inserts: rows, scene)
-}
-
-// Time passes quickest while the server is off.
-fn skip(span: Duration) {
-  kill()
-  wait(span)
-  start([])
-}
-
-fn bypass_server(statement: sql.Statement) {
-  with db.Pool = db.new_pool(), db.Db = test_db.of_scene() { _ = db.execute(statement) }
-}
-
-// As restoring a backup does, this writes rows with no new version, and with no rule checked.
-fn bypass_triggers(statement: sql.Statement) {
-  bypass_server("alter table mailing disable trigger user")
-  bypass_server("alter table area disable trigger user")
-  bypass_server("alter table court disable trigger user")
-  bypass_server(statement)
-  bypass_server("alter table mailing enable trigger user")
-  bypass_server("alter table area enable trigger user")
-  bypass_server("alter table court enable trigger user")
-}
-
-fn with_token(name: Str, token: Str) -> TestClient {
-  as_user(name).with_header("authorization", "Bearer {token}")
-}
-
-fn admin() -> TestClient { with_token("admin", admin_token) }
-
-fn add_account(name: Str, role: Str = "member") -> (Int, TestClient) {
-  body = json.object().text("name", name).text("role", role).finish()
-  id = admin().post("/accounts", body).int_at("id")
-  (id, with_token(name, admin().post("/accounts/{id}/token", "").text_at("token")))
-}
-
-// Returns the court's path.
-fn add_court(name: Str) -> Text {
-  "/courts/{admin().post("/courts", json.object().text("name", name).finish()).int_at("id")}"
-}
-
-fn set_duty(court: Str, account: Int, duty: Str) -> Reply {
-  admin().put("{court}/members/{account}", json.object().text("duty", duty).finish())
-}
-
-fn hire(court: Str, name: Str, duty: Str) -> TestClient {
-  (id, client) = add_account(name)
-  expect set_duty(court, id, duty).status() == 204
-  client
 }
 
 test "only staff hand out tokens, and a new token ends the last one" {
@@ -219,32 +171,6 @@ test "only staff give someone a duty" {
 
 // ## Areas
 
-// A court, and its administrator.
-data Office { court: Text, client: TestClient }
-
-fn open_office(name: Str = "ann") -> Office {
-  court = add_court("{name}'s court")
-  Office { court, client: hire(court, name, "administrator") }
-}
-
-fn Office.get(self, path: Str) -> Reply { @client.get("{@court}/{path}") }
-
-fn Office.delete(self, path: Str) -> Int { @client.delete("{@court}/{path}").status() }
-
-fn Office.set_area(
-  self,
-  code: Str,
-  population: Int,
-  addresses: Int,
-  name: Str = "Somewhere",
-) -> Int {
-  body = json.object()
-    .text("name", name)
-    .int("population", population)
-    .int("eligible_addresses", addresses)
-  @client.put("{@court}/areas/{code}", body.finish()).status()
-}
-
 test "an area is added, changed and removed" {
   with_server(() => {
     office = open_office()
@@ -275,35 +201,6 @@ test "when two clerks add the last area that fits, only one does" {
 }
 
 // ## Mailings
-
-// Undeliverable, disqualified, excused and qualified.
-type Back = (Int, Int, Int, Int)
-
-fn mailing_with(area: Str, week: Str, mailed: Int, back: Back) -> Text {
-  (undeliverable, disqualified, excused, qualified) = back
-  json.object()
-    .text("area", area)
-    .text("week", week)
-    .int("mailed", mailed)
-    .int("undeliverable", undeliverable)
-    .int("disqualified", disqualified)
-    .int("excused", excused)
-    .int("qualified", qualified)
-    .finish()
-}
-
-// Of its summonses, one is undeliverable, two are disqualified and three are excused.
-fn mailing(area: Str, week: Str, mailed: Int, qualified: Int) -> Text {
-  mailing_with(area, week, mailed, (1, 2, 3, qualified))
-}
-
-fn Office.send(self, batch: [Text]) -> Reply {
-  @client.post("{@court}/mailings", `{"mailings":[` + batch.join(",") + "]}")
-}
-
-fn Office.record(self, area: Str, week: Str, mailed: Int, qualified: Int) -> Int {
-  @send([mailing(area, week, mailed, qualified)]).status()
-}
 
 test "recording a mailing again replaces it" {
   with_server(() => {
@@ -405,10 +302,6 @@ test "yields are kept until their own court's returns change" {
 
 // ## Headcounts
 
-fn Office.request(self, week: Str, headcount: Int) -> Int {
-  @client.put("{@court}/weeks/{week}", json.object().int("headcount", headcount).finish()).status()
-}
-
 test "a headcount is entered, changed and withdrawn" {
   with_server(() => {
     office = open_office()
@@ -450,26 +343,6 @@ test "clerks keep the records, and schedulers set the headcounts" {
 }
 
 // ## Plans
-
-const next_week: Str = "2027-03-08"
-
-// README.md's court, in whose history every summons came back. Three summonses go north for each
-// that goes south, and the four bring one and a half jurors.
-fn county(name: Str = "ann") -> Office {
-  office = open_office(name)
-  expect office.set_area("north", 30_000, 600, "North {name}") == 204
-  expect office.set_area("south", 10_000, 300, "South {name}") == 204
-  history = [
-    mailing_with("north", "2027-02-15", 100, (30, 20, 25, 25)),
-    mailing_with("south", "2027-02-15", 100, (10, 5, 10, 75)),
-  ]
-  expect office.send(history).status() == 204 and office.request(next_week, 150) == 204
-  office
-}
-
-fn Office.plan(self, week: Str = next_week) -> Reply { @get("weeks/{week}/plan") }
-
-fn Office.total(self, week: Str = next_week) -> Int { @plan(week).int_at("plan.total") }
 
 test "a plan covers its headcount, with a share for each area" {
   with_server(() => {
@@ -515,21 +388,6 @@ test "each clerk's next plan has their returns in it, while others record and re
   })
 }
 
-data SheetRow is csv.Csv {
-  week: Text,
-  area: Text,
-  name: Text,
-  summonses: Int,
-  week_status: Text,
-  limit: Text,
-}
-
-fn Office.sheet(self, week: Str = next_week) -> List<Text> {
-  csv.decode<SheetRow>(@get("weeks/{week}/plan.csv").body, ',').map(row => {
-    "{row.week}|{row.area}|{row.name}|{row.summonses}|{row.week_status}|{row.limit}"
-  })
-}
-
 test "the print shop's sheet has a row for each area, and says when the week is short" {
   with_server(() => {
     office = county()
@@ -554,24 +412,6 @@ test "a sheet keeps a code's zeros, and a name can't break a row or run as a for
 }
 
 // ## The nightly pass
-
-// Returns once the pass of 02:00 on Tuesday has ended.
-fn pass_the_night() {
-  skip(17h)
-  wait(15s)
-}
-
-fn pass_another_night() {
-  skip(day)
-  wait(15s)
-}
-
-// Only a saved plan can be older than the request for it.
-fn Office.is_saved(self, week: Str = next_week) -> Bool {
-  wait(1s)
-  asked_at = Clock.now()
-  (time.parse(@plan(week).text_at("computed_at")) else panic("a time")) < asked_at - 500ms
-}
 
 test "each night, every court's upcoming plans are saved, and short weeks are logged" {
   with_server(() => {
@@ -925,30 +765,6 @@ test "a withdrawn week has no plan, even if one was saved" {
 
 // ## Orders
 
-const week_orders: Str = "weeks/2027-03-08/orders"
-
-// Returns the status, and after it the code of a refusal.
-fn outcome(reply: Reply) -> Text {
-  if reply.status() == 409 { "409 {reply.text_at("code")}" } else { "{reply.status()}" }
-}
-
-// `bundle` is JSON, so that it can be something other than a whole number.
-fn Office.order(self, total: Int, week: Str = next_week, bundle: Str? = none) -> Reply {
-  extra = if bundle is some(size) { ",\"bundle\":{size}" } else { "" }
-  @client.post("{@court}/weeks/{week}/orders", "\{\"total\":{total}{extra}}")
-}
-
-// Returns the plan's status, each area's ordered summonses and top-up, and both expectations.
-fn Office.summary(self, week: Str = next_week) -> Text {
-  plan = json.decode<forecasts.Forecast>(@plan(week).body).plan
-  lines = plan.areas.map((code, line) => "{code} {line.ordered}+{line.summonses}").join(", ")
-  "{plan.status.name}: {lines}; {plan.expected_from_orders} of {plan.expected_qualified}"
-}
-
-const first_order: Text = `{"number":1,"closed":false,"total":400,"areas":{`
-  + `"north":{"summonses":300,"undeliverable":0,"disqualified":0,"excused":0,"qualified":0},`
-  + `"south":{"summonses":100,"undeliverable":0,"disqualified":0,"excused":0,"qualified":0}}}`
-
 test "a plan is ordered by its total, and then there's nothing more to mail" {
   with_server(() => {
     office = county()
@@ -1038,10 +854,6 @@ test "a week keeps its headcount, and an area stays, for as long as they have or
   })
 }
 
-fn Office.cancel(self, number: Int, week: Str = next_week) -> Text {
-  outcome(@client.delete("{@court}/weeks/{week}/orders/{number}"))
-}
-
 test "a canceled order is wanted again, and its number is never reused" {
   with_server(() => {
     office = county()
@@ -1077,14 +889,6 @@ test "an order that's retried under its key is placed once, even if it has since
   })
 }
 
-data OrderSheetRow is csv.Csv { week: Text, order: Int, area: Text, name: Text, summonses: Int }
-
-fn Office.order_sheet(self, number: Int, week: Str = next_week) -> List<Text> {
-  csv.decode<OrderSheetRow>(@get("weeks/{week}/orders/{number}/sheet.csv").body, ',').map(row => {
-    "{row.week}|{row.order}|{row.area}|{row.name}|{row.summonses}"
-  })
-}
-
 test "an order's sheet has its own summonses by code, whatever has changed since" {
   with_server(() => {
     office = county()
@@ -1106,35 +910,6 @@ test "an order's sheet has its own summonses by code, whatever has changed since
 }
 
 // ## An order's returns
-
-fn returns_body(is_closed: Bool, returns: [(Str, Back)]) -> Text {
-  var by_code = json.object()
-  for (code, (undeliverable, disqualified, excused, qualified)) in returns {
-    counts = json.object()
-      .int("undeliverable", undeliverable)
-      .int("disqualified", disqualified)
-      .int("excused", excused)
-      .int("qualified", qualified)
-    by_code = by_code.object(code, counts)
-  }
-
-  json.object().put("closed", is_closed).object("areas", by_code).finish()
-}
-
-fn Office.report(
-  self,
-  number: Int,
-  returns: [(Str, Back)],
-  is_closed: Bool = false,
-  week: Str = next_week,
-) -> Int {
-  path = "{@court}/weeks/{week}/orders/{number}/returns"
-  @client.put(path, returns_body(is_closed, returns)).status()
-}
-
-fn low_returns() -> List<(Str, Back)> { [("north", (120, 30, 20, 30)), ("south", (10, 5, 5, 60))] }
-
-fn no_returns() -> List<(Str, Back)> { [("north", (0, 0, 0, 0)), ("south", (0, 0, 0, 0))] }
 
 test "low returns call for a top-up, and count in the yields only while their order is closed" {
   with_server(() => {
@@ -1207,16 +982,6 @@ fn Office.first_returns(self) -> (Bool, Back, Back) {
   reply = @get(week_orders)
   is_closed = reply.json_at("items.0.closed") == "true"
   (is_closed, back_from(reply, 0, "north"), back_from(reply, 0, "south"))
-}
-
-fn back_from(listed: Reply, index: Int, code: Str) -> Back {
-  line = "items.{index}.areas.{code}"
-  (
-    listed.int_at("{line}.undeliverable"),
-    listed.int_at("{line}.disqualified"),
-    listed.int_at("{line}.excused"),
-    listed.int_at("{line}.qualified"),
-  )
 }
 
 // The week's 400 are ordered, and each area's low returns are recorded by a request of their own.
@@ -1507,11 +1272,6 @@ test "of twenty clerks who order in different bundles at once, just one does" {
 // ## Imports
 // Other programs may write to the database, as when a court's old records are loaded.
 
-fn is_imported(statement: sql.Statement) -> Bool {
-  bypass_server(statement) catch _ { return false }
-  true
-}
-
 test "a headcount that's imported for a Tuesday doesn't stop another court's nightly pass" {
   with_server(() => {
     (_, other) = (county(), county("bo"))
@@ -1705,25 +1465,6 @@ fn during_reload(empty: sql.Statement, fill: sql.Statement, read: concurrent fn(
   )
 
   is_reloaded
-}
-
-// Runs `first`, and keeps its transaction open for the pause, before any `last` and the commit.
-// Returns whether the database allowed it.
-fn import_slowly(first: sql.Statement, pause: Duration, last: sql.Statement? = none) -> Bool {
-  with db.Pool = db.new_pool(), db.Db = test_db.of_scene() {
-    db.transaction(tx => {
-      _ = tx.execute_and_count(first)
-
-      // A transaction can't sleep, but each round trip takes time.
-      until = Clock.now() + pause
-      while Clock.now() < until { _ = tx.execute_and_count("select 1") }
-      if last is some(statement) { _ = tx.execute_and_count(statement) }
-    }) catch _ {
-      return false
-    }
-  }
-
-  true
 }
 
 test "a week isn't called short while its history is truncated and loaded again" {
