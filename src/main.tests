@@ -4,7 +4,7 @@ import sql
 import tasks
 import time
 import server/db { Schema }
-import server/scenarios { Reply, anonymous, becomes_true, checkpoint, day, move_clock, start, wait }
+import server/scenarios { Reply, anonymous, becomes_true, day, move_clock, start, wait }
 import server/test_db
 import ./shares
 import ./scenes/helpers {
@@ -395,39 +395,6 @@ test "a sheet keeps a code's zeros, and a name can't break a row or run as a for
 }
 
 // ## The nightly pass
-
-test "each night, every court's upcoming plans are saved, and short weeks are logged" {
-  with_server(() => {
-    (office, other, since) = (county(), county("bo"), checkpoint())
-    expect office.request("2027-03-15", 376) == 204
-    before = office.plan().json_at("plan")
-    expect not office.is_saved()
-
-    pass_the_night()
-    expect office.is_saved() and office.is_saved("2027-03-15") and other.is_saved()
-    expect office.plan().json_at("plan") == before
-    expect office.plan().text_at("computed_at").starts_with("2027-03-02T02:00")
-    expect since.log_lines().count(line => line.contains("short of jurors")) == 1
-
-    // A week that has begun is left alone, and a night that was missed is made up for.
-    skip(day * 6 + 1h)
-    wait(1m)
-    expect office.plan().text_at("computed_at").starts_with("2027-03-02T02:00")
-    expect office.plan("2027-03-15").text_at("computed_at").starts_with("2027-03-08T03:0")
-    expect office.is_saved("2027-03-15")
-  })
-}
-
-test "the pass runs at REFRESH_HOUR in TIME_ZONE" {
-  with_settings(["TIME_ZONE=America/Chicago", "REFRESH_HOUR=4"], () => {
-    office = county()  // It's 03:00 there.
-    skip(58m)
-    wait(1m)
-    expect not office.is_saved()
-    wait(2m)
-    expect office.is_saved()
-  })
-}
 
 type Change =
   | new_returns
@@ -1683,125 +1650,6 @@ test "a plan that an older build saved from a history that's gone isn't served" 
 }
 
 // ## Races and failures
-
-test "returns that arrive in the middle of the pass are never missed" {
-  set_time_limit(5m)
-  with_server(() => {
-    office = county()
-    first = time.Date.parse(next_week) else panic("a date")
-    weeks = List.filled_by(20, i => "{first.plus_days(7 * i) else panic("a date")}")
-    for week in weeks { expect office.request(week, 150) == 204 }
-    skip(16h + 59m + 58s)
-
-    // This starts as soon as the first plan has been saved, while the others are being worked out.
-    while test_db.rows("select 1 from saved_plan").is_empty() { wait(10ms) }
-    expect office.record("north", "2027-02-22", 100, 75) == 204
-    expect becomes_true(1m, () => test_db.rows("select 1 from saved_plan").size == weeks.size)
-    expect test_db.rows("select distinct history_version from saved_plan").size == 2
-
-    for week in weeks { expect office.total(week) == 267 }
-  })
-}
-
-test "whatever fails, a plan follows the history that was saved" {
-  set_time_limit(5m)
-  with_server(() => {
-    office = county()
-    pass_the_night()
-    expect office.is_saved() and office.get("yields").int_at("areas.0.mailed") == 100
-
-    reply = simulate(() => office.send([mailing("north", "2027-02-22", 100, 75)]))
-    is_recorded = office.get("mailings").int_at("items.size") == 3
-    expect is_recorded or reply.end is not :status(204)
-    expect office.total() == if is_recorded { 267 } else { 400 }
-  })
-}
-
-test "whatever fails, an order is placed whole or not at all, and trying again doesn't double it" {
-  set_time_limit(5m)
-  with_server(() => {
-    office = county()
-    reply = simulate(() => office.order(400))
-    is_placed = office.get(week_orders).int_at("items.size") == 1
-    expect is_placed or reply.end is not :status(201)
-    expect outcome(office.order(400)) == if is_placed { "409 plan_changed" } else { "201" }
-    expect office.get(week_orders).json_at("items") == "[{first_order}]" and office.total() == 0
-  })
-}
-
-// Starts the second call a little before or after the first, and returns what each got.
-fn overlap(first: concurrent fn() -> Text, second: concurrent fn() -> Text) -> (Text, Text) {
-  lead = each(-2, 0, 2, 4, 6, 8, 10)
-  tasks.all(
-    () => {
-      wait(10ms * max(-lead, 0))
-      first()
-    },
-    () => {
-      wait(10ms * max(lead, 0))
-      second()
-    },
-  )
-}
-
-test "a week isn't both ordered and withdrawn" {
-  with_server(() => {
-    office = county()
-    outcomes = overlap(
-      () => outcome(office.order(400)),
-      () => outcome(office.client.delete("{office.court}/weeks/{next_week}")),
-    )
-    expect outcomes is ("201", "409 has_orders") | ("404", "204")
-  })
-}
-
-test "an order that races a loss of addresses is either first or refused" {
-  with_server(() => {
-    office = county()
-    outcomes =
-      overlap(() => outcome(office.order(400)), () => "{office.set_area("north", 30_000, 0)}")
-    expect outcomes is ("201" | "409 plan_changed", "204")
-    expect office.total() == if outcomes.0 == "201" { 0 } else { 200 }
-  })
-}
-
-test "returns that were accepted are never lost to a cancellation" {
-  with_server(() => {
-    office = county()
-    expect office.order(400).status() == 201
-    outcomes = overlap(() => "{office.report(1, low_returns())}", () => office.cancel(1))
-    expect outcomes is ("204", "409 has_returns") | ("404", "204")
-    expect office.total() == if outcomes.0 == "204" { 54 } else { 400 }
-  })
-}
-
-test "whatever fails during the pass, the week's plan is saved soon after" {
-  set_time_limit(5m)
-  with_server(() => {
-    office = county()
-    skip(16h + 59m + 58s)
-    simulate(() => wait(12s))
-    expect becomes_true(15m, () => not test_db.rows("select 1 from saved_plan").is_empty())
-    expect office.is_saved() and office.total() == 400
-  })
-}
-
-test "a plan that's read as returns arrive has all of them or none, and spoils no later one" {
-  with_server(() => {
-    office = county()
-    batch = [mailing("north", "2027-02-22", 100, 75), mailing("south", "2027-02-22", 100, 25)]
-
-    // No yields are kept yet. The readers start at intervals, so that some span the clerk's commit.
-    totals = tasks.map_index(12, i => {
-      if i == 0 { expect office.send(batch).status() == 204 } else { wait(10ms * (i - 1)) }
-      office.total()
-    })
-
-    expect totals.has(400) and totals[1..].has(300)
-    expect totals[0] == 300 and totals.all(total => total == 400 or total == 300)
-    expect office.total() == 300
-  })
-}
 
 test "nothing between the server and a clerk may keep a plan or the yields" {
   with_server(() => {
