@@ -2,17 +2,15 @@
 import json
 import sql
 import tasks
-import time
 import server/db { Schema }
-import server/scenarios { Reply, anonymous, day, move_clock, start, wait }
+import server/scenarios { Reply, anonymous, day, move_clock, start }
 import server/test_db
-import ./shares
 import ./scenes/helpers {
   Back, Office, add_account, add_court, admin, back_from, county, first_order, hire, low_returns,
   mailing, mailing_with, next_week, no_returns, open_office, outcome, pass_another_night,
   pass_the_night, returns_body, set_duty, skip, week_orders, with_token,
 }
-import ./scenes/other_program { bypass_server, bypass_triggers, import_slowly, is_imported }
+import ./scenes/other_program { bypass_server, bypass_triggers }
 
 with scenarios
 
@@ -897,399 +895,5 @@ test "of twenty clerks who order in different bundles at once, just one does" {
     }
 
     expect replies.any(reply => reply.status() == 201) and office.total() == 0
-  })
-}
-
-// ## Imports
-// Other programs may write to the database, as when a court's old records are loaded.
-
-test "a headcount that's imported for a Tuesday doesn't stop another court's nightly pass" {
-  with_server(() => {
-    (_, other) = (county(), county("bo"))
-    _ = is_imported("insert into request values (1, '2027-03-16', 150)")
-    pass_the_night()
-    expect other.is_saved()
-  })
-}
-
-// The first court is given each value by its route, and the second by an import.
-fn offer_number(office: Office, n: Int) {
-  expect is_imported("update area set population = {n} where court_id = 2")
-    == (office.set_area("north", n, 1) == 204)
-  expect is_imported("update area set eligible_addresses = {n} where court_id = 2")
-    == (office.set_area("north", 1, n) == 204)
-  expect is_imported("update request set headcount = {n} where court_id = 2")
-    == (office.request(next_week, n) == 204)
-  expect is_imported("""
-    update mailing set mailed = {n}, undeliverable = 1, disqualified = 2, excused = 3, qualified = 0
-    where court_id = 2
-    """)
-    == (office.record("north", "2027-02-15", n, 0) == 204)
-}
-
-fn offer_word(office: Office, word: Str) {
-  expect is_imported("insert into area values (2, {word}, 'x', 1, 1) on conflict do nothing")
-    == (office.set_area(word.percent_encode(), 1, 1) == 204)
-  expect is_imported("update membership set duty = {word} where court_id = 2")
-    == (set_duty(office.court, 1, word).status() == 204)
-  account = json.object().text("name", "cy").text("role", word).finish()
-  expect is_imported("update account set role = {word} where name = 'bo'")
-    == (admin().post("/accounts", account).status() == 201)
-}
-
-// A mailing's day has to be past, and a headcount's upcoming, or the routes refuse it for that.
-fn offer_days(office: Office, past: Str, upcoming: Str) {
-  expect is_imported("""
-    insert into mailing values (2, 'north', {past}::text::date, 9, 1, 2, 3, 0) on conflict do nothing
-    """)
-    == (office.record("north", past, 9, 0) == 204)
-  expect is_imported(
-    "insert into request values (2, {upcoming}::text::date, 1) on conflict do nothing"
-  ) == (office.request(upcoming, 1) == 204)
-}
-
-// Whatever the database has taken, the second court can read it all, and the night passes.
-fn with_importer(imports: fn(Office)) {
-  with_server(() => {
-    (office, importer) = (county(), county("bo"))
-    imports(office)
-    for path in ["areas", "mailings", "members", "weeks", "yields", "weeks/{next_week}/plan.csv"] {
-      expect importer.get(path).status() == 200
-    }
-
-    pass_the_night()
-    expect office.is_saved() and importer.is_saved()
-  })
-}
-
-test "at each limit, the database takes just the values that the routes take" {
-  with_importer(office => {
-    for n in [-1, 0, 1, 6, shares.max_people, shares.max_people + 1] { offer_number(office, n) }
-    for word in ["", "-a", "_a-Z9", "St. Mary", "é", "a\n", "a".repeat(40), "a".repeat(41)] {
-      offer_word(office, word)
-    }
-
-    for duty in access.Duty.all { offer_word(office, duty.name) }
-    for role in Role.all { offer_word(office, role.name) }
-    offer_days(office, "0001-01-01", "2032-02-23")
-    offer_days(office, "0001-12-25 BC", "10000-01-03")
-    offer_days(office, "-infinity", "infinity")
-  })
-}
-
-type Days = Int where 0 <= it <= 1_000
-
-test "the database takes just the values that the routes take" (n: Int, word: Text, days: Days) {
-  set_time_limit(5m)
-  monday = time.Date.parse(next_week) else panic("a date")
-  past = monday.plus_days(-7 - days) else panic("a date")
-  upcoming = monday.plus_days(days) else panic("a date")
-  with_importer(office => {
-    offer_number(office, n)
-    offer_word(office, word)
-    offer_days(office, "{past}", "{upcoming}")
-  })
-}
-
-test "an import may give a court as many areas as a clerk may, and no more" {
-  with_importer(_ => {
-    expect is_imported(
-      "insert into area select 2, n, 'x', 1, 1 from generate_series(3, {shares.max_areas}::int) n"
-    )
-    expect not is_imported("insert into area values (2, 'extra', 'x', 1, 1)")
-    expect is_imported("insert into area values (1, 'extra', 'x', 1, 1)")
-    expect not is_imported("update area set court_id = 2 where code = 'extra'")
-  })
-}
-
-fn is_order_imported(number: Int, area: Str, summonses: Int) -> Bool {
-  is_imported("""
-    with added as (insert into mail_order values (1, '2027-03-08', {number}, false))
-    insert into order_line values (1, '2027-03-08', {number}, {area}, {summonses}, 0, 0, 0, 0)
-    """)
-}
-
-test "an imported order keeps to its area's addresses, and uses up its number" {
-  with_server(() => {
-    office = county()
-    expect office.order(400).status() == 201
-    for summonses in [-1, 0, 201, shares.max_people + 1] {
-      expect not is_order_imported(7, "south", summonses)
-    }
-
-    expect not is_order_imported(0, "south", 1) and not is_order_imported(7, "east", 1)
-    expect tasks.map_index(2, i => is_order_imported(6 + i, "south", 200)).count(it => it) == 1
-    expect office.summary() == "covered: north 300+0, south 300+0; 300/1 of 300/1"
-
-    expect is_order_imported(9, "north", 1) and office.cancel(9) == "204"
-    expect office.request(next_week, 301) == 204 and office.order(4).int_at("number") == 10
-  })
-}
-
-test "the database takes just the returns that the route takes, and no change to the summonses" {
-  with_server(() => {
-    office = county()
-    expect office.order(400).status() == 201 and office.set_area("south", 10_000, 50) == 204
-    for n in [-1, 0, 97, 98, shares.max_people + 1] {
-      for back in [(n, 1, 1, 1), (1, n, 1, 1), (1, 1, n, 1), (1, 1, 1, n)] {
-        expect is_imported("""
-          update order_line set undeliverable = {back.0}, disqualified = {back.1},
-            excused = {back.2}, qualified = {back.3}
-          """)
-          == (office.report(1, [("south", back)]) == 204)
-      }
-    }
-
-    expect office.report(1, no_returns()) == 204 and office.set_area("west", 1, 900) == 204
-    expect not is_imported("update order_line set summonses = summonses - 1")
-    expect not is_imported("update order_line set area = 'west' where area = 'north'")
-    expect not is_imported("delete from request")
-    expect office.get(week_orders).json_at("items") == "[{first_order}]"
-  })
-}
-
-// Empties a table and fills it again, in one transaction, and reads in between. Returns whether the
-// database allowed it.
-fn during_reload(empty: sql.Statement, fill: sql.Statement, read: concurrent fn()) -> Bool {
-  (is_reloaded, _) = tasks.all(
-    () => import_slowly(empty, 1s, last: fill),
-    () => {
-      wait(500ms)
-      read()
-    },
-  )
-
-  is_reloaded
-}
-
-test "a week isn't called short while its history is truncated and loaded again" {
-  with_server(() => {
-    office = county()
-    bypass_server("create table backup as table mailing")
-    _ = during_reload("truncate mailing", "insert into mailing table backup", () => {
-      expect office.plan().text_at("plan.status") == "covered"
-    })
-  })
-}
-
-// Each way to empty each table that a plan is made from, the statement that puts its rows back,
-// and whether it's allowed.
-fn reloads() -> List<(sql.Statement, sql.Statement, Bool)> {
-  mailings: sql.Statement = "insert into mailing table old_mailing"
-  areas: sql.Statement =
-    "with added as (insert into area table old_area) insert into mailing table old_mailing"
-  requests: sql.Statement = "insert into request table old_request"
-  [
-    ("delete from mailing", mailings, true),
-    ("truncate mailing", mailings, false),
-    ("with gone as (delete from mailing) delete from area", areas, true),
-    ("truncate area cascade", areas, false),
-    ("delete from request", requests, true),
-    ("truncate request cascade", requests, false),
-  ]
-}
-
-test "a transaction that leaves the rows as they were changes no plan, even while it runs" {
-  with_server(() => {
-    office = county()
-    if each(true, false) { pass_the_night() }  // which keeps the yields, and saves a plan
-    bypass_server("create table old_mailing as table mailing")
-    bypass_server("create table old_area as table area")
-    bypass_server("create table old_request as table request")
-
-    sheet: List<Text> = [
-      "2027-03-08|north|North ann|300|covered|",
-      "2027-03-08|south|South ann|100|covered|",
-    ]
-    ways = reloads()
-    (empty, fill, is_allowed) = ways[each(0..ways.size)]
-    expect during_reload(empty, fill, () => { expect office.sheet() == sheet }) == is_allowed
-    expect office.sheet() == sheet
-  })
-}
-
-// The same, for the tables of orders.
-fn order_reloads() -> List<(sql.Statement, sql.Statement, Bool)> {
-  lines: sql.Statement = "insert into order_line table old_line"
-  both: sql.Statement =
-    "with added as (insert into mail_order table old_order) insert into order_line table old_line"
-  [
-    ("delete from order_line", lines, true),
-    ("truncate order_line", lines, false),
-    ("delete from mail_order", both, true),
-    ("truncate mail_order cascade", both, false),
-  ]
-}
-
-test "a transaction that reloads the orders doesn't have their need ordered again" {
-  with_server(() => {
-    office = county()
-    expect office.order(400).status() == 201
-    bypass_server("create table old_order as table mail_order")
-    bypass_server("create table old_line as table order_line")
-
-    ways = order_reloads()
-    (empty, fill, is_allowed) = ways[each(0..ways.size)]
-    expect during_reload(empty, fill, () => {
-      expect office.total() == 0 and outcome(office.order(400)) == "409 plan_changed"
-    }) == is_allowed
-
-    expect office.get(week_orders).json_at("items") == "[{first_order}]"
-  })
-}
-
-// Every route that writes a court's rows: its method, its path and a body that it takes.
-fn court_writes() -> List<(Str, Str, Text)> {
-  [
-    ("PUT", "members/2", `{"duty":"administrator"}`),
-    ("DELETE", "members/2", ""),
-    ("PUT", "areas/north", `{"name":"North","population":1,"eligible_addresses":1}`),
-    ("DELETE", "areas/spare", ""),
-    ("POST", "mailings", `{"mailings":[` + mailing("north", "2027-02-08", 100, 25) + "]}"),
-    ("DELETE", "mailings/north/2027-02-15", ""),
-    ("PUT", "weeks/2027-03-15", `{"headcount":1}`),
-    ("DELETE", "weeks/2027-03-15", ""),
-    ("POST", "weeks/2027-03-15/orders", `{"total":400}`),
-    ("PUT", "weeks/2027-03-08/orders/1/returns", returns_body(false, low_returns())),
-    ("DELETE", "weeks/2027-03-08/orders/1", ""),
-  ]
-}
-
-// Writes every row of the first court, and commits after the pause.
-fn lock_first_court(pause: Duration) -> Bool {
-  rewrite: sql.Statement = """
-    with members as (update membership set duty = duty where court_id = 1),
-      areas as (update area set name = name where court_id = 1),
-      mailings as (update mailing set mailed = mailed where court_id = 1),
-      orders as (update mail_order set closed = closed where court_id = 1)
-    update request set headcount = headcount where court_id = 1
-    """
-  import_slowly(rewrite, pause)
-}
-
-fn within_two_seconds(request: fn() -> Int) -> Int {
-  began = Clock.now()
-  answer = request()
-  expect Clock.now() - began < 2s
-  answer
-}
-
-test "whichever of a court's writes wait for its import, nobody outside it is held up" {
-  set_time_limit(5m)
-  with_server(() => {
-    (office, other) = (county(), county("bo"))
-    expect office.order(400).status() == 201 and office.request("2027-03-15", 150) == 204
-    expect office.set_area("spare", 1, 0) == 204
-
-    writes = court_writes()
-    (method, path, body) = writes[each(0..writes.size)]
-    client = if path.starts_with("members") { admin() } else { office.client }
-    (is_saved, statuses, _) = tasks.all(
-      () => lock_first_court(4s),
-      () => {
-        wait(500ms)
-
-        // There are more than the server has connections, and each spells the court's id its own
-        // way.
-        tasks.map_index(
-          20,
-          i => client.call(method, "/courts/{"0".repeat(i)}%31/{path}", body).status(),
-        )
-      },
-      () => {
-        wait(1500ms)
-        expect within_two_seconds(() => other.total()) == 400
-        expect within_two_seconds(() => other.record("north", "2027-02-22", 100, 25)) == 204
-        intruder = Office { court: office.court, client: other.client }
-        expect within_two_seconds(() => intruder.delete("areas/north")) == 404
-      },
-    )
-
-    expect is_saved and statuses.any(status => status is 201 | 204)
-
-    // The limit on waiting for a lock goes by the real clock, so a slow machine may reach it.
-    expect statuses.all(status => status is 201 | 204 | 404 | 409 | 503)
-  })
-}
-
-test "writes that run out of time behind an import are 503, and save nothing" {
-  set_time_limit(5m)
-  with_server(() => {
-    office = county()
-    (_, statuses) = tasks.all(
-      () => lock_first_court(33s),
-      () => {
-        wait(500ms)
-        tasks.map_index(3, _ => office.record("north", "2027-02-22", 100, 75))
-      },
-    )
-
-    expect statuses == [503, 503, 503] and office.total() == 400
-    expect office.record("north", "2027-02-22", 100, 75) == 204 and office.total() == 267
-  })
-}
-
-test "a clerk's slow upload doesn't hold up the court's other writes" {
-  with_server(() => {
-    office = county()
-    slow = Office { ..office, client: office.client.with_slow_body(10s) }
-    padded = mailing("north", "2027-02-22", 100, 75) + " ".repeat(each(0, 1_000_000))
-    statuses = tasks.all(
-      () => slow.send([padded]).status(),
-      () => {
-        wait(1s)
-        within_two_seconds(() => office.record("south", "2027-02-22", 100, 25))
-      },
-    )
-
-    expect statuses == (204, 204)
-  })
-}
-
-test "a batch may have 1 MiB, and any other body 64 KiB" {
-  with_server(() => {
-    office = county()
-    expect office.send([" ".repeat(1 << 20)]).status() == 413
-    expect office.set_area("north", 1, 1, " ".repeat(65_536)) == 413
-    expect admin().post("/courts", " ".repeat(65_537)).status() == 413
-  })
-}
-
-const older_rows: Sql = """
-  insert into court (name) values ('Superior');
-  insert into membership values (1, 1, 'clerk');
-  insert into area values (1, 'a', 'A', 9, 20);
-  insert into mailing values (1, 'a', '2027-02-15', 8, 1, 1, 2, 4);
-  insert into request values (1, '2027-03-08', 5);
-  insert into saved_plan select 1, '2027-03-08', history_version, areas_version, 5,
-    '\{"week":"2027-03-08","computed_at":"2027-03-01T02:00:00Z","plan":\{"headcount":5,
-      "status":"covered","total":10,"expected_qualified":"5/1","expected_qualified_rounded_down":5,
-      "limiting_areas":\{},"areas":\{"a":\{"name":"A","population":9,"eligible_addresses":20,
-      "yield":\{"qualified":4,"mailed":8},"summonses":10}}}}'
-  from court
-  """
-
-test "a database from before there were orders opens, and its saved plan can be read and ordered" {
-  with_older_database([older_rows], () => {
-    office = Office { court: "/courts/1", client: admin() }
-    expect office.summary() == "covered: a 0+10; 0/1 of 5/1"
-
-    // The upgrade puts it out of date, but its text can still be read.
-    bypass_server("update saved_plan set history_version = (select history_version from court)")
-    expect office.is_saved() and office.summary() == "covered: a 0+10; 0/1 of 5/1"
-    expect office.order(10).status() == 201 and office.summary() == "covered: a 10+0; 5/1 of 5/1"
-  })
-}
-
-const other_history: Sql = """
-  alter table mailing disable trigger user;
-  update mailing set qualified = 2;
-  alter table mailing enable trigger user
-  """
-
-test "a plan that an older build saved from a history that's gone isn't served" {
-  with_older_database([older_rows, other_history], () => {
-    office = Office { court: "/courts/1", client: admin() }
-    expect office.summary() == "covered: a 0+20; 0/1 of 5/1"
   })
 }

@@ -1,0 +1,58 @@
+// What the server does whatever the route: its limits on bodies, and upgrading its database.
+import sql
+import server/scenarios
+import ../main { with_older_database, with_server }
+import ./helpers { Office, admin, county }
+import ./other_program { bypass_server }
+
+with scenarios
+
+test "a batch may have 1 MiB, and any other body 64 KiB" {
+  with_server(() => {
+    office = county()
+    expect office.send([" ".repeat(1 << 20)]).status() == 413
+    expect office.set_area("north", 1, 1, " ".repeat(65_536)) == 413
+    expect admin().post("/courts", " ".repeat(65_537)).status() == 413
+  })
+}
+
+// ## Upgrades
+
+const older_rows: Sql = """
+  insert into court (name) values ('Superior');
+  insert into membership values (1, 1, 'clerk');
+  insert into area values (1, 'a', 'A', 9, 20);
+  insert into mailing values (1, 'a', '2027-02-15', 8, 1, 1, 2, 4);
+  insert into request values (1, '2027-03-08', 5);
+  insert into saved_plan select 1, '2027-03-08', history_version, areas_version, 5,
+    '\{"week":"2027-03-08","computed_at":"2027-03-01T02:00:00Z","plan":\{"headcount":5,
+      "status":"covered","total":10,"expected_qualified":"5/1","expected_qualified_rounded_down":5,
+      "limiting_areas":\{},"areas":\{"a":\{"name":"A","population":9,"eligible_addresses":20,
+      "yield":\{"qualified":4,"mailed":8},"summonses":10}}}}'
+  from court
+  """
+
+test "a database from before there were orders opens, and its saved plan can be read and ordered" {
+  with_older_database([older_rows], () => {
+    office = Office { court: "/courts/1", client: admin() }
+    expect office.summary() == "covered: a 0+10; 0/1 of 5/1"
+
+    // The upgrade puts it out of date, but its text can still be read.
+    bypass_server("update saved_plan set history_version = (select history_version from court)")
+    expect office.is_saved() and office.summary() == "covered: a 0+10; 0/1 of 5/1"
+    expect office.order(10).status() == 201 and office.summary() == "covered: a 10+0; 5/1 of 5/1"
+  })
+}
+
+const other_history: Sql = """
+  alter table mailing disable trigger user;
+  update mailing set qualified = 2;
+  alter table mailing enable trigger user
+  """
+
+test "a plan that an older build saved from a history that's gone isn't served" {
+  with_older_database([older_rows, other_history], () => {
+    office = Office { court: "/courts/1", client: admin() }
+    expect office.summary() == "covered: a 0+20; 0/1 of 5/1"
+  })
+}
