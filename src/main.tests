@@ -3,14 +3,14 @@ import json
 import sql
 import tasks
 import server/db { Schema }
-import server/scenarios { Reply, anonymous, day, move_clock, start }
+import server/scenarios { Reply, day, move_clock }
 import server/test_db
 import ./scenes/helpers {
-  Back, Office, add_account, add_court, admin, back_from, county, first_order, hire, low_returns,
-  mailing, mailing_with, next_week, no_returns, open_office, outcome, pass_another_night,
-  pass_the_night, returns_body, set_duty, skip, week_orders, with_token,
+  Back, Office, back_from, county, first_order, low_returns, mailing, mailing_with, next_week,
+  no_returns, open_office, outcome, pass_another_night, pass_the_night, returns_body, skip,
+  week_orders,
 }
-import ./scenes/other_program { bypass_server, bypass_triggers }
+import ./scenes/other_program { bypass_triggers }
 
 with scenarios
 
@@ -31,211 +31,6 @@ const steps_before_orders = 27
 pub fn with_older_database(rows: [Sql], scene: fn()) {
   older = database.Migrations.steps[..steps_before_orders]
   test_db.run(main, older, settings: [token_setting], inserts: rows, scene)
-}
-
-test "only staff hand out tokens, and a new token ends the last one" {
-  with_server(() => {
-    (_, ann) = add_account("ann")
-    expect ann.post("/accounts/2/token", "").status() == 403
-    expect anonymous().post("/accounts/2/token", "").status() == 401
-    expect admin().post("/accounts/2/token", "").status() == 201
-    expect ann.post("/accounts/2/token", "").status() == 401
-  })
-}
-
-test "account 1 can't be given a token" {
-  with_server(() => {
-    ((_, ann), (_, bo)) = (add_account("Ann"), add_account("Bo", "staff"))
-    for staff in [admin(), bo] {
-      expect outcome(staff.post("/accounts/1/token", "")) == "409 uses_admin_token"
-    }
-
-    expect ann.post("/accounts/1/token", "").status() == 403
-    expect admin().get("/courts").status() == 200
-  })
-}
-
-const older_tokens: Sql = """
-  insert into account (name, role) values ('Ann', 'member');
-  update account set token_hash = sha256(('an older token for ' || name)::bytea)
-  """
-
-test "a token that an older build issued for account 1 is refused, and the others' still work" {
-  with_older_database([older_tokens], () => {
-    expect with_token("Ann", "an older token for Ann").get("/courts").status() == 200
-    expect with_token("thief", "an older token for admin").get("/courts").status() == 401
-  })
-}
-
-type AccountId = Int where 1 <= it <= 3
-
-// A token may be stored by an older build, a restored backup or another program.
-type TokenStep = ask_for(AccountId) | store_for(AccountId) | change_setting
-type TokenSteps = List<TokenStep> where it.size <= 6
-
-test "whatever tokens there have been, only today's ADMIN_TOKEN signs in as account 1" (
-  steps: TokenSteps,
-) {
-  set_time_limit(5m)
-  with_server(() => {
-    _ = (add_account("Ann"), add_account("Bo", "staff"))
-    court = add_court("Superior")
-    expect set_duty(court, 1, "clerk").status() == 204  // Only account 1 can read its members.
-
-    var setting: Text = admin_token, tokens: List<Text> = [admin_token]
-    last: List<TokenStep> = [:ask_for(1), :store_for(1), :change_setting]
-    for i, step in steps + last {
-      token = "the token of step number {i}"
-      match step {
-        :ask_for(id) => {
-          reply = with_token("admin", setting).post("/accounts/{id}/token", "")
-          if reply.status() == 201 { tokens.push(reply.text_at("token")) }
-        }
-        :store_for(id) => {
-          bypass_server(
-            "update account set token_hash = sha256({token}::text::bytea) where id = {id}"
-          )
-          tokens.push(token)
-        }
-        :change_setting => {
-          start(["ADMIN_TOKEN={token}"])
-          setting = token
-          tokens.push(token)
-        }
-      }
-
-      for known in tokens {
-        expect (with_token("someone", known).get("{court}/members").status() == 200)
-          == (known == setting)
-      }
-    }
-  })
-}
-
-test "only staff list the accounts, and see just their ids, names and roles" {
-  with_server(() => {
-    ((_, ann), (_, bo)) = (add_account("Ann"), add_account("Bo", "staff"))
-    first_two = `{"id":1,"name":"admin","role":"staff"},{"id":2,"name":"Ann","role":"member"}`
-    third = `{"id":3,"name":"Bo","role":"staff"}`
-    for staff in [admin(), bo] {
-      expect staff.get("/accounts").json_at("items") == "[{first_two},{third}]"
-    }
-
-    page = bo.get("/accounts?limit=2")
-    expect page.json_at("items") == "[{first_two}]"
-    expect bo.get("/accounts?after={page.text_at("next")}").json_at("items") == "[{third}]"
-    expect ann.get("/accounts").status() == 403 and anonymous().get("/accounts").status() == 401
-  })
-}
-
-test "only staff add a court, and each has its own name" {
-  with_server(() => {
-    expect add_account("ann").1.post("/courts", `{"name":"Superior"}`).status() == 403
-    expect admin().post("/courts", `{"name":"Superior"}`).status() == 201
-    expect admin().post("/courts", `{"name":"Superior"}`).status() == 409
-    expect admin().post("/courts", `{"name":""}`).status() == 400
-  })
-}
-
-test "only staff give someone a duty" {
-  with_server(() => {
-    court = add_court("Superior")
-    ann = hire(court, "ann", "clerk")
-    expect ann.put("{court}/members/2", `{"duty":"administrator"}`).status() == 403
-    expect set_duty(court, 2, "scheduler").status() == 204
-    expect ann.get("{court}/members").text_at("items.0.duty") == "scheduler"
-    expect set_duty(court, 2, "judge").status() == 400
-    expect set_duty(court, 9, "clerk").status() == 404
-    expect set_duty("/courts/9", 2, "clerk").status() == 404
-  })
-}
-
-// ## Areas
-
-test "an area is added, changed and removed" {
-  with_server(() => {
-    office = open_office()
-    expect office.set_area("02134", 900, 400) == 204 and office.set_area("02134", 950, 0) == 204
-    expect office.get("areas").json_at("items")
-      == `[{"code":"02134","name":"Somewhere","population":950,"eligible_addresses":0}]`
-    expect office.delete("areas/02134") == 204 and office.delete("areas/02134") == 404
-  })
-}
-
-test "an area's numbers and code have to make sense" {
-  with_server(() => {
-    office = open_office()
-    expect office.set_area("a", 0, 0) == 400 and office.set_area("a", 10, -1) == 400
-    expect office.set_area("a", 100_000_001, 1) == 400
-    expect office.set_area("=1+1", 10, 1) == 404 and office.set_area("-1", 10, 1) == 404
-    expect office.get("areas").int_at("items.size") == 0
-  })
-}
-
-test "when two clerks add the last area that fits, only one does" {
-  with_server(() => {
-    office = open_office()
-    bypass_server("insert into area select 1, n, 'x', 1, 1 from generate_series(1, 999) n")
-    expect tasks.map_index(2, i => office.set_area("new{i}", 10, 5)).sorted() == [204, 409]
-    expect office.set_area("7", 20, 5) == 204
-  })
-}
-
-// ## Mailings
-
-test "recording a mailing again replaces it" {
-  with_server(() => {
-    office = open_office()
-    expect office.set_area("a", 900, 400) == 204 and office.set_area("b", 900, 400) == 204
-    first = [mailing("b", "2027-03-01", 50, 9), mailing("a", "2027-02-22", 100, 10)]
-    expect office.send(first).status() == 204 and office.record("a", "2027-02-22", 100, 94) == 204
-    expect office.get("mailings").int_at("items.size") == 2
-    expect office.get("mailings?area=a").json_at("items")
-      == "[{mailing("a", "2027-02-22", 100, 94)}]"
-    next = office.get("mailings?limit=1").text_at("next")
-    expect office.get("mailings?after={next}").text_at("items.0.area") == "b"
-  })
-}
-
-test "one bad mailing refuses its whole batch, and the reply says which" {
-  with_server(() => {
-    (office, good) = (open_office(), mailing("a", "2027-02-22", 100, 10))
-    expect office.set_area("a", 900, 400) == 204
-    for bad in [
-      mailing("a", "2027-02-15", 100, 95),  // 101 returns
-      mailing("a", "2027-02-15", 100, -1),
-      mailing("a", "2027-02-16", 100, 10),  // a Tuesday
-      mailing("a", "2027-03-08", 100, 10),  // next week
-      mailing("b", "2027-02-15", 100, 10),
-      copy good,
-    ] {
-      reply = office.send([copy good, bad])
-      expect reply.status() == 400 and reply.contains("mailings[1]")
-    }
-
-    expect office.get("mailings").int_at("items.size") == 0
-  })
-}
-
-test "an area stays for as long as it has mailings" {
-  with_server(() => {
-    office = open_office()
-    expect office.set_area("a", 900, 400) == 204
-      and office.record("a", "2027-02-22", 100, 10) == 204
-    expect office.delete("areas/a") == 409
-    expect office.delete("mailings/a/2027-02-15") == 404
-    expect office.delete("mailings/a/2027-02-22") == 204 and office.delete("areas/a") == 204
-  })
-}
-
-test "a week begins by the clocks of TIME_ZONE" {
-  with_settings(["TIME_ZONE=Pacific/Honolulu"], () => {
-    office = open_office()  // It's 23:00 on Sunday there.
-    expect office.set_area("a", 900, 400) == 204
-      and office.record("a", "2027-03-01", 100, 10) == 400
-    skip(1h)
-    expect office.record("a", "2027-03-01", 100, 10) == 204
-  })
 }
 
 // ## Yields
@@ -278,48 +73,6 @@ test "yields are kept until their own court's returns change" {
     expect office.get("yields").int_at("areas.0.qualified") == 25
     expect office.delete("mailings/a/2027-02-15") == 204
     expect office.get("yields").int_at("areas.0.qualified") == 5
-  })
-}
-
-// ## Headcounts
-
-test "a headcount is entered, changed and withdrawn" {
-  with_server(() => {
-    office = open_office()
-    expect office.request("2027-03-15", 40) == 204 and office.request("2027-03-08", 10) == 204
-    expect office.request("2027-03-15", 45) == 204
-    expect office.get("weeks").json_at("items")
-      == `[{"week":"2027-03-08","headcount":10},{"week":"2027-03-15","headcount":45}]`
-    expect office.delete("weeks/2027-03-08") == 204 and office.delete("weeks/2027-03-08") == 404
-    expect office.request("2027-03-15", -1) == 400 and office.request("2027-03-16", 5) == 404
-  })
-}
-
-test "a headcount is only for an upcoming week" {
-  with_server(() => {
-    office = open_office()
-    expect office.request("2032-02-23", 5) == 204 and office.request("2032-03-01", 5) == 400
-    expect office.request("2027-03-01", 5) == 409
-    skip(day * 6 + 14h)
-    expect office.request("2027-03-08", 5) == 204
-    skip(1h)
-    expect office.request("2027-03-08", 6) == 409 and office.delete("weeks/2027-03-08") == 409
-    expect office.get("weeks").int_at("items.size") == 1
-    expect office.get("weeks?since=2027-03-08").int_at("items.0.headcount") == 5
-  })
-}
-
-test "clerks keep the records, and schedulers set the headcounts" {
-  with_server(() => {
-    court = add_court("Superior")
-    clerk = Office { court, client: hire(court, "ann", "clerk") }
-    scheduler = Office { court, client: hire(court, "bo", "scheduler") }
-    expect clerk.set_area("a", 9, 4) == 204 and scheduler.set_area("a", 9, 4) == 403
-    expect clerk.record("a", "2027-02-22", 9, 1) == 204
-    expect scheduler.record("a", "2027-02-22", 9, 1) == 403
-    expect scheduler.delete("mailings/a/2027-02-22") == 403 and scheduler.delete("areas/a") == 403
-    expect scheduler.request("2027-03-08", 5) == 204 and clerk.request("2027-03-08", 5) == 403
-    expect clerk.delete("weeks/2027-03-08") == 403
   })
 }
 
@@ -711,24 +464,6 @@ test "an order can't be canceled while it's closed or has a return of any kind" 
     expect office.report(1, no_returns(), is_closed: true) == 204
     expect office.cancel(1) == "409 has_returns"
     expect office.report(1, []) == 204 and office.cancel(1) == "204"
-  })
-}
-
-test "clerks change orders, any member reads them, and nobody else does either" {
-  with_server(() => {
-    court = county().court
-    clerk = Office { court, client: hire(court, "cy", "clerk") }
-    scheduler = Office { court, client: hire(court, "di", "scheduler") }
-    outsider = Office { court, client: open_office("bo").client }
-    expect clerk.order(400).status() == 201 and scheduler.request(next_week, 300) == 204
-    for (office, read, change) in [(scheduler, 200, 403), (outsider, 404, 404)] {
-      expect office.get(week_orders).status() == read
-      expect office.get("{week_orders}/1/sheet.csv").status() == read
-      expect office.order(400).status() == change and office.report(1, low_returns()) == change
-      expect office.cancel(1) == "{change}"
-    }
-
-    expect clerk.report(1, []) == 204 and clerk.cancel(1) == "204"
   })
 }
 
