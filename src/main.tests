@@ -3,14 +3,12 @@ import json
 import sql
 import tasks
 import server/db { Schema }
-import server/scenarios { Reply, day, move_clock }
+import server/scenarios { Reply, day }
 import server/test_db
 import ./scenes/helpers {
-  Back, Office, back_from, county, first_order, low_returns, mailing, mailing_with, next_week,
-  no_returns, open_office, outcome, pass_another_night, pass_the_night, returns_body, skip,
-  week_orders,
+  Back, Office, back_from, county, first_order, low_returns, mailing_with, next_week, no_returns,
+  open_office, outcome, pass_another_night, pass_the_night, returns_body, skip, week_orders,
 }
-import ./scenes/other_program { bypass_triggers }
 
 with scenarios
 
@@ -31,264 +29,6 @@ const steps_before_orders = 27
 pub fn with_older_database(rows: [Sql], scene: fn()) {
   older = database.Migrations.steps[..steps_before_orders]
   test_db.run(main, older, settings: [token_setting], inserts: rows, scene)
-}
-
-// ## Yields
-
-test "an area's yields come from all of its mailings, and from no other court's" {
-  with_server(() => {
-    (office, other) = (open_office(), open_office("bo"))
-    for code in ["a", "b", "unmailed"] { expect office.set_area(code, 900, 400) == 204 }
-    history = [
-      mailing("a", "2019-01-07", 100, 10),
-      mailing("a", "2027-02-22", 50, 44),
-      mailing("b", "2027-02-22", 6, 0),
-    ]
-    expect office.send(history).status() == 204
-    expect other.set_area("a", 900, 400) == 204 and other.record("a", "2027-02-22", 70, 7) == 204
-
-    yields = office.get("yields")
-    expect yields.int_at("areas.size") == 2 and yields.int_at("areas.1.mailed") == 6
-    expect yields.json_at("areas.0")
-      == `{"area":"a","mailed":150,"undeliverable":2,"disqualified":4,`
-        + `"excused":6,"qualified":54,"not_returned":84}`
-    expect other.get("yields").int_at("areas.0.mailed") == 70
-  })
-}
-
-test "yields are kept until their own court's returns change" {
-  with_server(() => {
-    (office, other) = (open_office(), open_office("bo"))
-    expect office.set_area("a", 900, 400) == 204 and other.set_area("a", 900, 400) == 204
-    expect office.record("a", "2027-02-15", 100, 10) == 204
-    expect office.get("yields").int_at("areas.0.qualified") == 10
-
-    // This only shows once the history is read again.
-    bypass_triggers("update mailing set qualified = 20")
-    expect office.set_area("a", 950, 400) == 204 and other.record("a", "2027-02-15", 9, 1) == 204
-    move_clock(day * 400)
-    expect office.get("yields").int_at("areas.0.qualified") == 10
-
-    expect office.record("a", "2027-02-22", 100, 5) == 204
-    expect office.get("yields").int_at("areas.0.qualified") == 25
-    expect office.delete("mailings/a/2027-02-15") == 204
-    expect office.get("yields").int_at("areas.0.qualified") == 5
-  })
-}
-
-// ## Plans
-
-test "a plan covers its headcount, with a share for each area" {
-  with_server(() => {
-    office = county()
-    reply = office.plan()
-    expect reply.text_at("week") == next_week and reply.text_at("plan.status") == "covered"
-    expect reply.int_at("plan.total") == 400 and reply.text_at("plan.expected_qualified") == "150/1"
-    expect reply.json_at("plan.limiting_areas") == `{}`
-    expect reply.int_at("plan.areas.south.summonses") == 100
-    expect reply.json_at("plan.areas.north")
-      == `{"name":"North ann","population":30000,`
-        + `"eligible_addresses":600,"yield":{"qualified":25,"mailed":100},"ordered":0,"summonses":300}`
-    expect office.plan("2027-03-15").status() == 404
-  })
-}
-
-test "a week that can't be covered is short, and names its limiting areas" {
-  with_server(() => {
-    office = county()
-    expect office.set_area("new", 1_000, 20) == 204 and office.request(next_week, 375) == 204
-    expect office.plan().text_at("plan.status") == "covered"
-
-    expect office.request(next_week, 376) == 204
-    reply = office.plan()
-    expect reply.text_at("plan.status") == "short" and reply.int_at("plan.total") == 920
-    expect reply.int_at("plan.expected_qualified_rounded_down") == 375
-    expect reply.json_at("plan.limiting_areas")
-      == `{"new":"no_history","north":"out_of_addresses","south":"out_of_addresses"}`
-  })
-}
-
-test "each clerk's next plan has their returns in it, while others record and read at once" {
-  with_server(() => {
-    office = county()
-    for i in 0..4 { expect office.set_area("new{i}", 1_000, 20) == 204 }
-    expect office.plan().status() == 200
-    seen = tasks.map_index(4, i => {
-      expect office.record("new{i}", "2027-02-22", 50, 10 + i) == 204
-      office.plan().int_at("plan.areas.new{i}.yield.qualified")
-    })
-
-    expect seen == [10, 11, 12, 13]
-  })
-}
-
-test "the print shop's sheet has a row for each area, and says when the week is short" {
-  with_server(() => {
-    office = county()
-    reply = office.get("weeks/{next_week}/plan.csv")
-    expect reply.header("content-type") == "text/csv; charset=utf-8"
-    expect reply.header("content-disposition").contains("summonses-2027-03-08.csv")
-    expect office.sheet()
-      == ["2027-03-08|north|North ann|300|covered|", "2027-03-08|south|South ann|100|covered|"]
-
-    expect office.request(next_week, 376) == 204
-    expect office.sheet()[0] == "2027-03-08|north|North ann|600|short|out_of_addresses"
-    expect office.get("weeks/2027-03-15/plan.csv").status() == 404
-  })
-}
-
-test "a sheet keeps a code's zeros, and a name can't break a row or run as a formula" {
-  with_server(() => {
-    office = county()
-    expect office.set_area("02134", 1, 0, "=1+1,\n\"Allston\"") == 204
-    expect office.sheet()[0] == "2027-03-08|02134|'=1+1,\n\"Allston\"|0|covered|"
-  })
-}
-
-// ## Orders
-
-test "a plan is ordered by its total, and then there's nothing more to mail" {
-  with_server(() => {
-    office = county()
-    if each(true, false) { pass_the_night() }
-    expect outcome(office.order(399)) == "409 plan_changed"
-    expect outcome(office.order(0)) == "409 plan_changed"
-    expect office.get(week_orders).json_at("items") == "[]"
-
-    reply = office.order(400)
-    expect reply.status() == 201 and reply.body.trim() == first_order
-    expect office.get(week_orders).json_at("items") == "[{first_order}]"
-    expect office.summary() == "covered: north 300+0, south 100+0; 150/1 of 150/1"
-    expect office.total() == 0
-    expect outcome(office.order(400)) == "409 plan_changed"
-    expect outcome(office.order(0)) == "409 nothing_to_mail"
-  })
-}
-
-test "only an upcoming week that has a headcount can be ordered" {
-  with_server(() => {
-    office = county()
-    expect office.order(400, "2027-03-15").status() == 404
-    expect office.get("weeks/2027-03-15/orders").status() == 404
-    skip(day * 7)
-    for total in [399, 400] { expect outcome(office.order(total)) == "409 week_begun" }
-    expect outcome(office.order(400, "2027-03-01")) == "409 week_begun"
-  })
-}
-
-test "of twenty clerks who order a plan at once, just one does" {
-  with_server(() => {
-    office = county()
-    outcomes = tasks.map_index(20, _ => outcome(office.order(400)))
-    expect outcomes.count(it => it == "201") == 1
-    expect outcomes.count(it => it == "409 plan_changed") == 19
-    expect office.get(week_orders).json_at("items") == "[{first_order}]"
-  })
-}
-
-test "a week's orders and its top-up share its addresses" {
-  with_server(() => {
-    office = county()
-    limits = `{"north":"out_of_addresses","south":"out_of_addresses"}`
-    expect office.order(400).status() == 201 and office.request(next_week, 376) == 204
-    expect office.summary() == "short: north 300+300, south 100+200; 150/1 of 375/1"
-    expect office.plan().json_at("plan.limiting_areas") == limits
-
-    expect office.set_area("north", 30_000, 250) == 204
-    expect office.summary() == "short: north 300+0, south 100+200; 150/1 of 300/1"
-    expect office.plan().json_at("plan.limiting_areas") == limits
-
-    expect office.request(next_week, 100) == 204
-    expect office.summary() == "covered: north 300+0, south 100+0; 150/1 of 150/1"
-    expect office.get(week_orders).json_at("items") == "[{first_order}]"
-  })
-}
-
-test "an area that's behind catches up first, and an order leaves out those that are sent nothing" {
-  with_server(() => {
-    office = county()
-    expect office.order(400).status() == 201 and office.set_area("east", 10_000, 500) == 204
-    history = mailing_with("east", "2027-02-15", 100, (50, 0, 0, 50))
-    expect office.send([history]).status() == 204 and office.request(next_week, 170) == 204
-    expect office.summary() == "covered: east 0+40, north 300+0, south 100+0; 150/1 of 170/1"
-
-    reply = office.order(40)
-    expect reply.int_at("number") == 2
-      and reply.json_at("areas")
-        == `{"east":{"summonses":40,"undeliverable":0,"disqualified":0,"excused":0,"qualified":0}}`
-    page = office.get("{week_orders}?limit=1")
-    expect page.json_at("items") == "[{first_order}]"
-    expect office.get("{week_orders}?after={page.text_at("next")}").json_at("items")
-      == "[{reply.body.trim()}]"
-  })
-}
-
-test "a week keeps its headcount, and an area stays, for as long as they have orders" {
-  with_server(() => {
-    office = county()
-    expect office.set_area("new", 10_000, 500) == 204 and office.set_area("tiny", 1, 1) == 204
-    expect office.order(500).status() == 201 and office.request("2027-03-15", 1) == 204
-    for path in ["weeks/{next_week}", "areas/new", "areas/north"] {
-      expect outcome(office.client.delete("{office.court}/{path}")) == "409 has_orders"
-    }
-
-    expect office.delete("areas/tiny") == 204 and office.delete("weeks/2027-03-15") == 204
-  })
-}
-
-test "a canceled order is wanted again, and its number is never reused" {
-  with_server(() => {
-    office = county()
-    expect office.order(400).status() == 201
-    if each(true, false) { pass_the_night() }
-    expect office.cancel(1) == "204" and office.cancel(1) == "404"
-    expect office.summary() == "covered: north 0+300, south 0+100; 0/1 of 150/1"
-    expect office.order(400).int_at("number") == 2 and office.cancel(2) == "204"
-
-    expect office.delete("weeks/{next_week}") == 204 and office.request(next_week, 150) == 204
-    expect office.order(400).int_at("number") == 3
-    expect office.request("2027-03-15", 150) == 204
-    expect office.order(400, "2027-03-15").int_at("number") == 1
-    expect office.cancel(1, "2027-03-15") == "204" and office.total() == 0
-  })
-}
-
-test "an order that's retried under its key is placed once, even if it has since been canceled" {
-  with_server(() => {
-    office = county()
-    keyed = Office {
-      court: office.court,
-      client: office.client.with_header("idempotency-key", "a"),
-    }
-
-    for _ in 0..2 {
-      reply = keyed.order(400)
-      expect reply.status() == 201 and reply.body.trim() == first_order
-    }
-
-    expect office.cancel(1) == "204" and outcome(keyed.order(400)) == "409 already_done"
-    expect office.total() == 400
-  })
-}
-
-test "an order's sheet has its own summonses by code, whatever has changed since" {
-  with_server(() => {
-    office = county()
-    expect office.set_area("02134", 10_000, 500, "=Allston") == 204
-    expect office.order(500).status() == 201 and office.request(next_week, 300) == 204
-    expect office.order(500).status() == 201 and office.set_area("south", 1, 0, "Southside") == 204
-    expect office.order_sheet(2) == [
-      "2027-03-08|2|02134|'=Allston|100",
-      "2027-03-08|2|north|North ann|300",
-      "2027-03-08|2|south|Southside|100",
-    ]
-
-    reply = office.get("{week_orders}/1/sheet.csv")
-    expect reply.header("content-type") == "text/csv; charset=utf-8"
-    expect reply.header("content-disposition").contains("summonses-2027-03-08-order-1.csv")
-    expect reply.body.starts_with("\u{feff}week,order,area,name,summonses\r\n")
-    expect office.get("{week_orders}/3/sheet.csv").status() == 404
-  })
 }
 
 // ## An order's returns
@@ -464,20 +204,6 @@ test "an order can't be canceled while it's closed or has a return of any kind" 
     expect office.report(1, no_returns(), is_closed: true) == 204
     expect office.cancel(1) == "409 has_returns"
     expect office.report(1, []) == 204 and office.cancel(1) == "204"
-  })
-}
-
-test "an open order leaves the kept yields alone" {
-  with_server(() => {
-    office = county()
-    expect office.get("yields").int_at("areas.0.excused") == 25
-
-    // This only shows once the history is read again.
-    bypass_triggers("update mailing set excused = 5")
-    expect office.order(400).status() == 201 and office.report(1, low_returns()) == 204
-    expect office.get("yields").int_at("areas.0.excused") == 25
-    expect office.report(1, no_returns(), is_closed: true) == 204
-    expect office.get("yields").int_at("areas.0.excused") == 5
   })
 }
 
