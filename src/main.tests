@@ -14,6 +14,11 @@ pub fn with_settings(variables: [Str], scene: fn()) {
   test_db.run(main, database.Migrations.steps, settings: [token_setting[..]] + variables, scene)
 }
 
+// The scene begins with no server running, and with no ADMIN_TOKEN but one in `variables`.
+pub fn with_server_off(variables: [Str], scene: fn()) {
+  test_db.run(main, database.Migrations.steps, autostart: false, settings: variables, scene)
+}
+
 // The last build that had no orders ran this many migrations. The next is "create_order".
 const steps_before_orders = 27
 

@@ -1,23 +1,13 @@
 // Orders that are rounded up to the print shop's bundles.
-import json
 import tasks
-import server/scenarios { Reply }
+import server/scenarios
 import ../main { with_server }
 import ./helpers {
   Back, Office, county, first_order, low_returns, next_week, outcome, pass_another_night,
-  pass_the_night, week_orders,
+  pass_the_night, placed, week_orders,
 }
 
 with scenarios
-
-// Returns a new order's number, each area's summonses, and its total.
-fn placed(reply: Reply) -> Text {
-  expect reply.status() == 201
-  lines = json.decode<Map<Text, json.RawJson>>(reply.json_at("areas"))
-    .keys()
-    .map(code => { "{code} {reply.int_at("areas.{code}.summonses")}" })
-  "{reply.int_at("number")}: {lines.join(", ")}; {reply.int_at("total")}"
-}
 
 test "an order fills its bundles, and later plans count them until it's canceled" {
   with_server(() => {

@@ -159,6 +159,15 @@ pub fn Office.order(self, total: Int, week: Str = next_week, bundle: Str? = none
   @client.post("{@court}/weeks/{week}/orders", "\{\"total\":{total}{extra}}")
 }
 
+// Returns a new order's number, each area's summonses, and its total.
+pub fn placed(reply: Reply) -> Text {
+  expect reply.status() == 201
+  lines = json.decode<Map<Text, json.RawJson>>(reply.json_at("areas"))
+    .keys()
+    .map(code => { "{code} {reply.int_at("areas.{code}.summonses")}" })
+  "{reply.int_at("number")}: {lines.join(", ")}; {reply.int_at("total")}"
+}
+
 pub fn Office.cancel(self, number: Int, week: Str = next_week) -> Text {
   outcome(@client.delete("{@court}/weeks/{week}/orders/{number}"))
 }

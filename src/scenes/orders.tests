@@ -3,7 +3,8 @@ import tasks
 import server/scenarios { day }
 import ../main { with_server }
 import ./helpers {
-  Office, county, first_order, mailing_with, next_week, outcome, pass_the_night, skip, week_orders,
+  Office, county, first_order, mailing_with, next_week, outcome, pass_the_night, placed, skip,
+  week_orders,
 }
 
 with scenarios
@@ -23,6 +24,16 @@ test "a plan is ordered by its total, and then there's nothing more to mail" {
     expect office.total() == 0
     expect outcome(office.order(400)) == "409 plan_changed"
     expect outcome(office.order(0)) == "409 nothing_to_mail"
+  })
+}
+
+test "only a plan's total is compared, so an order has the areas' counts as they now are" {
+  with_server(() => {
+    office = county()
+    expect office.summary() == "covered: north 0+300, south 0+100; 0/1 of 150/1"
+    expect office.set_area("north", 10_000, 600) == 204
+    expect office.set_area("south", 30_000, 300) == 204 and office.request(next_week, 250) == 204
+    expect placed(office.order(400)) == "1: north 100, south 300; 400"
   })
 }
 
@@ -111,6 +122,17 @@ test "a canceled order is wanted again, and its number is never reused" {
     expect office.request("2027-03-15", 150) == 204
     expect office.order(400, "2027-03-15").int_at("number") == 1
     expect office.cancel(1, "2027-03-15") == "204" and office.total() == 0
+  })
+}
+
+test "an order can be canceled once its week has begun, but not ordered again" {
+  with_server(() => {
+    office = county()
+    expect office.order(400).status() == 201
+    skip(day * 7)
+    expect office.cancel(1) == "204"
+    expect office.summary() == "covered: north 0+300, south 0+100; 0/1 of 150/1"
+    expect outcome(office.order(400)) == "409 week_begun"
   })
 }
 

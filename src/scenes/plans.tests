@@ -2,7 +2,9 @@
 import tasks
 import server/scenarios { day, move_clock }
 import ../main { with_server }
-import ./helpers { county, low_returns, mailing, next_week, no_returns, open_office }
+import ./helpers {
+  county, low_returns, mailing, mailing_with, next_week, no_returns, open_office, placed,
+}
 import ./other_program { bypass_triggers }
 
 with scenarios
@@ -96,6 +98,17 @@ test "a week that can't be covered is short, and names its limiting areas" {
   })
 }
 
+test "a mailing lowers its area's yield at once, even before any of it has come back" {
+  with_server(() => {
+    office = county()
+    expect office.send([mailing_with("north", "2027-02-22", 100, (0, 0, 0, 0))]).status() == 204
+    expect office.get("yields").json_at("areas.0")
+      == `{"area":"north","mailed":200,"undeliverable":30,"disqualified":20,`
+        + `"excused":25,"qualified":25,"not_returned":100}`
+    expect office.summary() == "covered: north 0+401, south 0+134; 0/1 of 1205/8"
+  })
+}
+
 test "each clerk's next plan has their returns in it, while others record and read at once" {
   with_server(() => {
     office = county()
@@ -132,5 +145,21 @@ test "a sheet keeps a code's zeros, and a name can't break a row or run as a for
     office = county()
     expect office.set_area("02134", 1, 0, "=1+1,\n\"Allston\"") == 204
     expect office.sheet()[0] == "2027-03-08|02134|'=1+1,\n\"Allston\"|0|covered|"
+  })
+}
+
+test "a sheet has a byte-order mark, and a row for an area that an order would leave out" {
+  with_server(() => {
+    office = county()
+    expect office.set_area("North", 45, 30) == 204
+    sheet = office.get("weeks/{next_week}/plan.csv").bytes()
+    expect sheet.starts_with([0xEF, 0xBB, 0xBF])
+    expect sheet[3..].starts_with("week,area,name,summonses,week_status,limit\r\n")
+    expect office.sheet() == [
+      "2027-03-08|North|Somewhere|0|covered|",
+      "2027-03-08|north|North ann|300|covered|",
+      "2027-03-08|south|South ann|100|covered|",
+    ]
+    expect placed(office.order(400)) == "1: north 300, south 100; 400"
   })
 }

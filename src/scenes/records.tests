@@ -2,7 +2,7 @@
 import tasks
 import server/scenarios { day }
 import ../main { with_server, with_settings }
-import ./helpers { mailing, open_office, skip }
+import ./helpers { mailing, open_office, outcome, skip }
 import ./other_program { bypass_server }
 
 with scenarios
@@ -35,6 +35,9 @@ test "when two clerks add the last area that fits, only one does" {
     bypass_server("insert into area select 1, n, 'x', 1, 1 from generate_series(1, 999) n")
     expect tasks.map_index(2, i => office.set_area("new{i}", 10, 5)).sorted() == [204, 409]
     expect office.set_area("7", 20, 5) == 204
+
+    body = `{"name":"Extra","population":10,"eligible_addresses":5}`
+    expect outcome(office.client.put("{office.court}/areas/extra", body)) == "409 too_many_areas"
   })
 }
 

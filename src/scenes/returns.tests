@@ -58,6 +58,28 @@ test "returns stand for the summonses that will never come back too" {
   })
 }
 
+test "returns are taken to be an even mix, so early undeliverables call for a top-up" {
+  with_server(() => {
+    office = county()
+    expect office.order(400).status() == 201
+    expect office.report(1, [("north", (90, 0, 0, 0)), ("south", (10, 0, 0, 0))]) == 204
+    expect office.summary() == "covered: north 300+60, south 100+20; 120/1 of 150/1"
+  })
+}
+
+test "an open order whose returns have dried up stays covered until it's closed" {
+  with_server(() => {
+    office = county()
+    expect office.order(400).status() == 201
+    expect office.report(1, [("north", (0, 0, 0, 10)), ("south", (0, 0, 0, 10))]) == 204
+    expect office.summary() == "covered: north 300+0, south 100+0; 160/1 of 160/1"
+    expect office.total() == 0
+
+    expect office.report(1, [], is_closed: true) == 204
+    expect office.summary() == "short: north 300+300, south 100+200; 20/1 of 525/4"
+  })
+}
+
 test "an area's returns replace its last ones, even after its week has begun" {
   with_server(() => {
     office = county()

@@ -1,11 +1,50 @@
-// What the server does whatever the route: its limits on bodies, and upgrading its database.
+// The server as a whole: its settings, its health, its refusals and upgrading its database.
 import sql
-import server/scenarios
-import ../main { with_older_database, with_server }
-import ./helpers { Office, admin, county }
+import server/scenarios { anonymous, run_command, start }
+import ../main { admin_token, with_older_database, with_server, with_server_off }
+import ./helpers { Office, admin, county, outcome, with_token }
 import ./other_program { bypass_server }
 
 with scenarios
+
+// ## Starting
+
+test "the server doesn't start with a bad setting, and names it" {
+  token = "ADMIN_TOKEN={admin_token}"
+  cases: List<(Str, List<Str>)> = [
+    ("ADMIN_TOKEN", []),
+    ("ADMIN_TOKEN", ["ADMIN_TOKEN=0123456789abcde"]),  // 15 bytes
+    ("REFRESH_HOUR", [token, "REFRESH_HOUR=24"]),
+    ("TIME_ZONE", [token, "TIME_ZONE=Mars/Olympus"]),
+  ]
+  (name, variables) = cases[each(0..cases.size)]
+  with_server_off(variables, () => {
+    ended = run_command("")
+    expect ended.exit_code == 2 and ended.stderr.contains(name)
+  })
+}
+
+test "the server starts with an ADMIN_TOKEN of 16 bytes, and anyone may ask whether it's up" {
+  with_server(() => {
+    start(["ADMIN_TOKEN=0123456789abcdef"])
+    expect with_token("admin", "0123456789abcdef").get("/courts").status() == 200
+    expect anonymous().get("/healthz").status() == 200
+  })
+}
+
+// ## Refusals
+
+test "a refusal to remove an area, to plan far ahead or to reuse a court's name has its code" {
+  with_server(() => {
+    office = county()
+    expect outcome(office.client.delete("{office.court}/areas/north")) == "409 has_mailings"
+    expect outcome(admin().post("/courts", `{"name":"ann's court"}`)) == "409 name_taken"
+
+    // That's 261 weeks after this one.
+    reply = office.client.put("{office.court}/weeks/2032-03-01", `{"headcount":5}`)
+    expect reply.status() == 400 and reply.text_at("code") == "too_far_ahead"
+  })
+}
 
 test "a batch may have 1 MiB, and any other body 64 KiB" {
   with_server(() => {
