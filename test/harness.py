@@ -1,4 +1,4 @@
-"""What the scripts use to run the built server, set up README.md's court and write to its database."""
+"""What the scripts use to run the built server, set up a court and write to its database."""
 import contextlib
 import json
 import os
@@ -44,6 +44,13 @@ def call(token, method, path, body=None, port=PORT):
         return reply.status, json.loads(text) if "json" in reply.headers.get("Content-Type", "") else text
 
 
+def succeed(token, method, path, body=None, port=PORT):
+    """Returns the reply's body. A refusal fails the script."""
+    status, reply = call(token, method, path, body, port)
+    assert 200 <= status < 300, (method, path, status, reply)
+    return reply
+
+
 @contextlib.contextmanager
 def server(port=PORT):
     with open(f"{port}.log", "w") as log:
@@ -72,26 +79,36 @@ def mailing(area, offset, mailed, undeliverable, disqualified, excused, qualifie
 
 
 class Court:
+    """A new court with no areas, and its administrator."""
+
+    def __init__(self, name):
+        account = succeed(ADMIN, "POST", "/accounts", {"name": name, "role": "member"})["id"]
+        self.token = succeed(ADMIN, "POST", f"/accounts/{account}/token")["token"]
+        self.id = succeed(ADMIN, "POST", "/courts", {"name": name})["id"]
+        succeed(ADMIN, "PUT", f"/courts/{self.id}/members/{account}", {"duty": "administrator"})
+
+    def call(self, method, path, body=None, port=PORT):
+        return call(self.token, method, f"/courts/{self.id}/{path}", body, port)
+
+    def succeed(self, method, path, body=None, port=PORT):
+        return succeed(self.token, method, f"/courts/{self.id}/{path}", body, port)
+
+    def get(self, path, port=PORT):
+        status, body = self.call("GET", path, port=port)
+        assert status == 200, (path, status, body)
+        return body
+
+
+class ReadmeCourt(Court):
     """README.md's court, whose plan for week 4 is north 300, south 100."""
 
     def __init__(self, name):
-        account = call(ADMIN, "POST", "/accounts", {"name": name, "role": "member"})[1]["id"]
-        self.token = call(ADMIN, "POST", f"/accounts/{account}/token")[1]["token"]
-        self.id = call(ADMIN, "POST", "/courts", {"name": name})[1]["id"]
-        call(ADMIN, "PUT", f"/courts/{self.id}/members/{account}", {"duty": "administrator"})
+        super().__init__(name)
         self.call("PUT", "areas/north", {"name": "North", "population": 30_000, "eligible_addresses": 600})
         self.call("PUT", "areas/south", {"name": "South", "population": 10_000, "eligible_addresses": 300})
         self.record(mailing("north", -1, 100, 30, 20, 25, 25), mailing("south", -1, 100, 10, 5, 10, 75))
         self.call("PUT", f"weeks/{week(4)}", {"headcount": 150})
         assert self.plan() == (300, 100)
-
-    def call(self, method, path, body=None, port=PORT):
-        return call(self.token, method, f"/courts/{self.id}/{path}", body, port)
-
-    def get(self, path):
-        status, body = self.call("GET", path)
-        assert status == 200, (path, status, body)
-        return body
 
     def record(self, *mailings):
         return self.call("POST", "mailings", {"mailings": mailings})[0]

@@ -6,7 +6,7 @@ import time
 from concurrent.futures import ThreadPoolExecutor
 
 sys.dont_write_bytecode = True
-from harness import DATABASE, PORT, Court, mailing, psql, server, week
+from harness import DATABASE, PORT, ReadmeCourt, mailing, psql, server, week
 
 
 def within_two_seconds(request, *arguments):
@@ -26,7 +26,7 @@ def record_week(court, offset):
 
 
 def import_while_clerks_wait(clerks, seconds):
-    importer, other = Court(f"Importer with {clerks}"), Court(f"Other with {clerks}")
+    importer, other = ReadmeCourt(f"Importer with {clerks}"), ReadmeCourt(f"Other with {clerks}")
     offsets = range(-3, -3 - clerks, -1)
     statements = ["begin", f"insert into mailing values ({importer.id}, 'north', '{week(-2)}', 100, 30, 20, 25, 25)",
                   r"\! echo inserted", f"select pg_sleep({seconds})", "commit"]
@@ -49,7 +49,7 @@ def import_while_clerks_wait(clerks, seconds):
 
 
 def record_with_no_import():
-    court = Court("Busy")
+    court = ReadmeCourt("Busy")
     with ThreadPoolExecutor(20) as pool:
         assert list(pool.map(lambda offset: record_week(court, offset), range(-21, -1))) == [204] * 20
     assert len(weeks_recorded(court)) == 21
@@ -57,7 +57,7 @@ def record_with_no_import():
 
 def write_through_two_copies():
     """One copy's slow write isn't taken for an import by the other, and erases none of its returns."""
-    court = Court("Slow")
+    court = ReadmeCourt("Slow")
     assert court.call("POST", f"weeks/{week(4)}/orders", {"total": 400})[0] == 201
     psql("create function dawdle() returns trigger language plpgsql as 'begin perform pg_sleep(1.5); return null; end'",
          "create trigger dawdle after update on order_line execute function dawdle()")

@@ -3,73 +3,34 @@
 its plans and orders with Python's own fractions."""
 import csv
 import io
-import json
 import math
-import os
 import random
-import subprocess
 import sys
 import time
-import urllib.error
-import urllib.request
 from concurrent.futures import ThreadPoolExecutor
-from datetime import datetime, timedelta, timezone
 from fractions import Fraction
 
-ADMIN = "the-admin-token-of-this-test"
+sys.dont_write_bytecode = True
+from harness import PORT, Court, mailing, server, week
+
 AREAS, MOST, HISTORY_WEEKS, BATCH = 1000, 100_000_000, 260, 5000
 KINDS = ("undeliverable", "disqualified", "excused", "qualified")
-PORTS = [int(os.environ["PORT"]), int(os.environ["PORT"]) + 1]
-TODAY = datetime.now(timezone.utc).date()
+PORTS = [PORT, PORT + 1]
 sys.set_int_max_str_digits(0)
 rng = random.Random(1)
 
 
-def week(offset):
-    return str(TODAY + timedelta(days=-TODAY.weekday(), weeks=offset))
-
-
-def call(token, method, path, body=None, copy=0):
-    request = urllib.request.Request(
-        f"http://127.0.0.1:{PORTS[copy]}{path}",
-        data=None if body is None else json.dumps(body).encode(),
-        method=method,
-        headers={"Authorization": f"Bearer {token}", "Content-Type": "application/json"},
-    )
-    try:
-        with urllib.request.urlopen(request, timeout=60) as reply:
-            text = reply.read().decode("utf-8-sig")
-            return json.loads(text) if "json" in reply.headers.get("Content-Type", "") else text
-    except urllib.error.HTTPError as error:
-        raise AssertionError(f"{method} {path}: {error.code} {error.read()}") from None
-
-
-def wait_until_up(copy):
-    for _ in range(600):
-        try:
-            return call(ADMIN, "GET", "/courts", copy=copy)
-        except OSError:
-            time.sleep(0.1)
-    raise AssertionError("the server didn't start")
-
-
-class Court:
-    """Sends requests, and keeps its own record of what it has sent."""
+class LargestCourt(Court):
+    """Keeps its own record of what it has sent."""
 
     def __init__(self):
-        account = call(ADMIN, "POST", "/accounts", {"name": "ann", "role": "member"})["id"]
-        self.token = call(ADMIN, "POST", f"/accounts/{account}/token")["token"]
-        self.path = f"/courts/{call(ADMIN, 'POST', '/courts', {'name': 'Largest'})['id']}"
-        call(ADMIN, "PUT", f"{self.path}/members/{account}", {"duty": "administrator"})
+        super().__init__("Largest")
         self.areas, self.mailed, self.returned, self.qualified = {}, {}, {}, {}
         self.orders, self.placed = [], 0
 
-    def call(self, method, path, body=None, copy=0):
-        return call(self.token, method, f"{self.path}/{path}", body, copy)
-
     def add_area(self, code, population, addresses):
         body = {"name": "é" * 100, "population": population, "eligible_addresses": addresses}
-        self.call("PUT", f"areas/{code}", body)
+        self.succeed("PUT", f"areas/{code}", body)
         self.areas[code] = (population, addresses)
         self.mailed[code] = self.returned[code] = self.qualified[code] = 0
 
@@ -79,8 +40,7 @@ class Court:
         self.mailed[code] += mailed
         self.returned[code] += 6_000_000 + qualified
         self.qualified[code] += qualified
-        return {"area": code, "week": week(offset), "mailed": mailed, "undeliverable": 1_000_000,
-                "disqualified": 2_000_000, "excused": 3_000_000, "qualified": qualified}
+        return mailing(code, offset, mailed, 1_000_000, 2_000_000, 3_000_000, qualified)
 
     def outlook(self, code):
         """Returns what's ordered for the area, the jurors expected from that, and its yield."""
@@ -110,10 +70,9 @@ class Court:
             counts = {code: self.in_bundles(code, n, bundle) for code, n in counts.items()}
 
         def attempt(i):
-            try:
-                return self.call("POST", f"weeks/{week(2)}/orders", body, i % 2)
-            except AssertionError as refusal:
-                assert "plan_changed" in str(refusal), refusal
+            status, reply = self.call("POST", f"weeks/{week(2)}/orders", body, PORTS[i % 2])
+            assert status == 201 or (status, reply["code"]) == (409, "plan_changed"), reply
+            return reply if status == 201 else None
 
         began = time.monotonic()
         with ThreadPoolExecutor(8) as pool:
@@ -124,11 +83,11 @@ class Court:
         self.orders.append({"number": number, "closed": False, "total": sum(counts.values()), "areas": lines})
         assert placed == self.orders[-1:]
 
-        sheet = csv.DictReader(io.StringIO(self.call("GET", f"weeks/{week(2)}/orders/{number}/sheet.csv")))
+        sheet = csv.DictReader(io.StringIO(self.get(f"weeks/{week(2)}/orders/{number}/sheet.csv")))
         assert [(row["area"], int(row["summonses"])) for row in sheet] == sorted((c, counts[c]) for c in lines)
 
     def cancel_last(self):
-        self.call("DELETE", f"weeks/{week(2)}/orders/{self.orders.pop()['number']}")
+        self.succeed("DELETE", f"weeks/{week(2)}/orders/{self.orders.pop()['number']}")
 
     def record_returns(self, order, closed):
         order["closed"] = closed
@@ -137,13 +96,13 @@ class Court:
             line["qualified"] = rng.randint(0, line["summonses"] // 50)
         returns = {code: {kind: line[kind] for kind in KINDS} for code, line in order["areas"].items()}
         began = time.monotonic()
-        self.call("PUT", f"weeks/{week(2)}/orders/{order['number']}/returns", {"closed": closed, "areas": returns})
+        self.succeed("PUT", f"weeks/{week(2)}/orders/{order['number']}/returns", {"closed": closed, "areas": returns})
         print(f"returns for {len(returns)} areas took {time.monotonic() - began:.2f} s")
 
     def check_plan(self, headcount, status, copy=0):
-        self.call("PUT", f"weeks/{week(2)}", {"headcount": headcount})
+        self.succeed("PUT", f"weeks/{week(2)}", {"headcount": headcount})
         began = time.monotonic()
-        plan = self.call("GET", f"weeks/{week(2)}/plan", copy=copy)["plan"]
+        plan = self.get(f"weeks/{week(2)}/plan", PORTS[copy])["plan"]
         print(f"a plan for {headcount} took {time.monotonic() - began:.2f} s")
         counts = {code: line["summonses"] for code, line in plan["areas"].items()}
         outlooks = {code: self.outlook(code) for code in self.areas}
@@ -167,18 +126,18 @@ class Court:
             assert expected < headcount
             assert plan["limiting_areas"] == {code: "out_of_addresses" for code in self.areas}
 
-        sheet = csv.DictReader(io.StringIO(self.call("GET", f"weeks/{week(2)}/plan.csv", copy=copy)))
+        sheet = csv.DictReader(io.StringIO(self.get(f"weeks/{week(2)}/plan.csv", PORTS[copy])))
         assert {row["area"]: int(row["summonses"]) for row in sheet} == counts
         return counts
 
 
 def scene():
-    court = Court()
+    court = LargestCourt()
     for i in range(AREAS):
         court.add_area(f"{i:040}", rng.randint(1, MOST), MOST if i == 0 else rng.randint(0, 200_000))
     history = [court.new_mailing(code, -n) for code in court.areas for n in range(1, HISTORY_WEEKS + 1)]
     for at in range(0, len(history), BATCH):
-        court.call("POST", "mailings", {"mailings": history[at:at + BATCH]})
+        court.succeed("POST", "mailings", {"mailings": history[at:at + BATCH]})
 
     for copy in (0, 1):
         court.check_plan(500, "covered", copy)
@@ -187,8 +146,8 @@ def scene():
 
     # Both copies have the yields cached. Many clerks now record returns through them at once.
     def record(numbered):
-        i, mailing = numbered
-        court.call("POST", "mailings", {"mailings": [mailing]}, copy=i % 2)
+        i, returns = numbered
+        court.succeed("POST", "mailings", {"mailings": [returns]}, PORTS[i % 2])
 
     burst = [court.new_mailing(code, 0) for code in list(court.areas)[:200]]
     with ThreadPoolExecutor(16) as pool:
@@ -202,7 +161,7 @@ def scene():
     raised = [line["summonses"] for code, line in court.orders[0]["areas"].items()
               if line["summonses"] > counts[code]]
     assert any(n % 1000 == 0 for n in raised) and any(n % 1000 for n in raised)
-    assert court.call("GET", f"weeks/{week(2)}/plan", copy=1)["plan"]["total"] == 0
+    assert court.get(f"weeks/{week(2)}/plan", PORTS[1])["plan"]["total"] == 0
     court.check_plan(MOST, "short", 1)
     court.cancel_last()
 
@@ -220,23 +179,8 @@ def scene():
 
     court.cancel_last()
     assert any(court.check_plan(MOST, "short", 1).values())
-    assert court.call("GET", f"weeks/{week(2)}/orders")["items"] == court.orders
+    assert court.get(f"weeks/{week(2)}/orders")["items"] == court.orders
 
 
-servers = []
-try:
-    for port in PORTS:
-        settings = {**os.environ, "PORT": str(port), "ADMIN_TOKEN": ADMIN}
-        with open(f"{port}.log", "w") as log:
-            servers.append(subprocess.Popen([os.environ["PROGRAM"]], env=settings, stdout=log, stderr=log))
-        wait_until_up(len(servers) - 1)
+with server(PORTS[0]), server(PORTS[1]):
     scene()
-except BaseException:
-    for port in PORTS[:len(servers)]:
-        with open(f"{port}.log") as log:
-            sys.stderr.writelines(log.readlines()[-20:])
-    raise
-finally:
-    for server in servers:
-        server.terminate()
-        server.wait()

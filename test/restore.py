@@ -4,7 +4,7 @@ import sys
 from pathlib import Path
 
 sys.dont_write_bytecode = True
-from harness import DATABASE, Court, psql, run, server, week
+from harness import DATABASE, ReadmeCourt, psql, run, server, week
 
 RAISE_VERSIONS = "update court set history_version = history_version + 1, areas_version = areas_version + 1"
 
@@ -61,6 +61,6 @@ def read_during_a_restore(court):
 
 
 with server():
-    correct_a_load(Court("Superior"), is_raised_last=True)
-    correct_a_load(Court("District"), is_raised_last=False)
-    read_during_a_restore(Court("County"))
+    correct_a_load(ReadmeCourt("Superior"), is_raised_last=True)
+    correct_a_load(ReadmeCourt("District"), is_raised_last=False)
+    read_during_a_restore(ReadmeCourt("County"))
