@@ -7,8 +7,7 @@ import server/http
 import server/row
 import server/verbs { Verbs }
 import ./access { Clerk, Member }
-import ./accounts { Name }
-import ./courts { Paging }
+import ./api { Name, Paging }
 import ./shares { Addresses, Population, max_areas }
 
 pub fn add_routes(edit router: http.Router<Text>) {

@@ -4,10 +4,9 @@ import json { Json }
 import sql { Row }
 import server/db { Page, Tx }
 import server/http { Created, MaybeStaff, Staff }
-import server/owned
 import server/verbs { Verbs }
 import ./access { Duty, Member }
-import ./accounts { Name }
+import ./api { Added, Name, Paging }
 
 pub fn add_routes(edit router: http.Router<Text>) {
   router.change("POST /courts", add_court)
@@ -17,11 +16,7 @@ pub fn add_routes(edit router: http.Router<Text>) {
   router.query("GET /courts/:court/members", list_members)
 }
 
-// Reads a list's `after` and `limit` from the query string.
-pub type Paging = owned.Wanted<500>
-
 data NewCourt is Json { name: Name }
-data Added is Json, Row { id: Int }
 
 fn add_court(staff: Staff<Text>, edit tx: Tx, new: NewCourt) -> Created<Added> {
   added = tx.execute_one<Added>("""

@@ -8,8 +8,8 @@ import server/http
 import server/verbs { Verbs }
 import ./access { Member, Scheduler }
 import ./allocation { Headcount }
+import ./api { Paging }
 import ./calendar { Week }
-import ./courts { Paging }
 
 pub fn add_routes(edit router: http.Router<Text>) {
   router.change("PUT /courts/:court/weeks/:week", set_headcount)

@@ -6,15 +6,14 @@ import server/db { Page, Tx }
 import server/http
 import server/verbs { Verbs }
 import ./access { Clerk, Member }
+import ./api { Paging }
 import ./areas { Code }
 import ./calendar { Week }
-import ./courts { Paging }
 import ./shares { max_people }
-import ./turns
 
 pub fn add_routes(edit router: http.Router<Text>) {
   // A court begins by loading years of history.
-  router.with(http.Options { max_body: turns.largest_body }, group => {
+  router.with(http.Options { max_body: api.largest_body }, group => {
     group.change("POST /courts/:court/mailings", record)
   })
 

@@ -13,6 +13,7 @@ import server/http
 import server/slots
 import ./access { Role }
 import ./accounts
+import ./api
 import ./areas
 import ./calendar
 import ./courts
@@ -32,7 +33,7 @@ claim never uses cached.get except [yields.of_court]
 
 fn add_routes(edit router: http.Router<Text>, refresh_hour: time.Hour) {
   // The few routes that take a larger body say so.
-  router.with(http.Options { max_body: 65_536 }, group => {
+  router.with(http.Options { max_body: api.usual_body }, group => {
     accounts.add_routes(edit group)
     courts.add_routes(edit group)
     areas.add_routes(edit group)
@@ -61,7 +62,7 @@ fn main() {
   refresh_hour: time.Hour = settings.int("REFRESH_HOUR", min: 0, max: 23) else 2
 
   // The server only reads a body before its request's turn if it's within this limit.
-  http_config = http.Config { max_body: turns.largest_body, staff_role: Int(Role.staff) }
+  http_config = http.Config { max_body: api.largest_body, staff_role: Int(Role.staff) }
 
   // Check the settings first, since a migration can't be undone.
   http_config.validate(host)

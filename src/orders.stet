@@ -9,14 +9,13 @@ import server/http { Created }
 import server/sheets
 import server/verbs { Verbs }
 import ./access { Clerk, Court, Member }
+import ./api { Paging }
 import ./areas
 import ./calendar { Week }
-import ./courts { Paging }
 import ./forecasts
 import ./headcounts
 import ./plan { Plan }
 import ./progress { Count }
-import ./turns
 
 pub fn add_routes(edit router: http.Router<Text>) {
   // Ordering works out a plan, and the largest court's orders have 1,000 lines each.
@@ -25,7 +24,7 @@ pub fn add_routes(edit router: http.Router<Text>) {
     group.query("GET /courts/:court/weeks/:week/orders", list)
   })
 
-  router.with(http.Options { max_body: turns.largest_body }, group => {
+  router.with(http.Options { max_body: api.largest_body }, group => {
     group.change("PUT /courts/:court/weeks/:week/orders/:number/returns", record_returns)
   })
 

@@ -5,9 +5,7 @@ import tasks
 import server/http
 import server/slots
 import ./access
-
-// The most that any route takes.
-pub const largest_body = 1 << 20
+import ./api
 
 // How long a line stands still once a write has given up on a lock. During an import, Postgres can
 // forget about other commits only when no serializable transaction is open. If one were always
@@ -24,7 +22,7 @@ pub ByCourt is http.Order<Text> {
     line = line_for(edit arrived, route) else return arrived.run(steps, route)
 
     // A slow upload mustn't hold the turn. If it's too large, `run` refuses it.
-    arrived.read_body(steps, largest_body) catch error.Error { status: 413, .. } {}
+    arrived.read_body(steps, api.largest_body) catch error.Error { status: 413, .. } {}
 
     // The wait ends at the request's time limit.
     slots.run_when_free(line, () => 1, forever, () => {
