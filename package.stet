@@ -8,6 +8,7 @@ limits src/main.stet
   // One file says which rows a statement can reach. Plain SQL can reach any.
   only src/access may use server/tables
   only src/nightly may use src/access.every_courts_weeks_after
-  only src/turns may use src/access.works_for
+  only src/waiting may use src/access.works_for
+  only src/access may use src/waiting.for_other_copies, src/waiting.for_courts_row
   only src/forecasts may use src/access.saved_plans
   nobody may use db.unchecked

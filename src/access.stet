@@ -1,5 +1,9 @@
 // Who is calling, and which rows they may reach. A statement takes each table from one of these
-// functions, and the library adds the owner's condition, so a handler can't forget it.
+// functions, and the library adds the owner's condition, so a handler can't forget it. Those named
+// `…_to_change` first take the court's locks, which waiting.stet explains.
+//
+// No other module may name a table, so this one also reads a court's versions and the ids of the
+// triggers that raise them, which tell whether kept yields and saved plans are out of date.
 
 import error
 import json { Json }
@@ -14,6 +18,7 @@ import server/row
 import server/tables
 import server/verbs
 import ./calendar { Week }
+import ./waiting
 
 // ## Callers
 
@@ -149,7 +154,7 @@ pub fn memberships_for_staff(staff: Staff<Text>) -> sql.Writable<Memberships, sq
 
 pub fn memberships(member: Member) -> sql.Rows<Memberships> { Memberships.readable(member.court) }
 
-// This needs no caller, so package.stet lets only turns.stet use it, to choose where a request
+// This needs no caller, so package.stet lets only waiting.stet use it, to choose where a request
 // waits. The request is still admitted in its own transaction.
 pub fn works_for(account: Str, court: Int) -> Bool {
   duties = Memberships.whole().any_owner_read<Membership>(
@@ -169,7 +174,7 @@ Areas is tables.OfTenant {
 pub fn areas(court: Court) -> sql.Rows<Areas> { Areas.readable(court) }
 
 pub fn areas_to_change(edit tx: Tx, clerk: Clerk) -> sql.Writable<Areas> {
-  take_turn(edit tx, clerk)
+  waiting.for_courts_row(edit tx, clerk.court, Courts.writable(clerk.court))
   Areas.writable(clerk.court)
 }
 
@@ -185,7 +190,7 @@ Mailings is tables.OfTenant {
 pub fn mailings(court: Court) -> sql.Rows<Mailings> { Mailings.readable(court) }
 
 pub fn mailings_to_change(edit tx: Tx, clerk: Clerk) -> sql.Writable<Mailings> {
-  take_turn(edit tx, clerk)
+  waiting.for_courts_row(edit tx, clerk.court, Courts.writable(clerk.court))
   Mailings.writable(clerk.court)
 }
 
@@ -213,7 +218,7 @@ pub fn orders_to_change(
   edit tx: Tx,
   clerk: Clerk,
 ) -> (sql.Writable<Orders>, sql.Writable<OrderLines>) {
-  take_turn(edit tx, clerk)
+  waiting.for_courts_row(edit tx, clerk.court, Courts.writable(clerk.court))
   (Orders.writable(clerk.court), OrderLines.writable(clerk.court))
 }
 
@@ -229,41 +234,6 @@ LastOrders is tables.OfTenant {
 
 pub fn last_orders(court: Court) -> sql.Rows<LastOrders> { LastOrders.readable(court) }
 
-// A write of an area, a mailing or an order ends by changing its court's row. Locking that first
-// keeps two clerks' batches from deadlocking.
-fn take_turn(edit tx: Tx, clerk: Clerk) {
-  wait_for_copies(edit tx, clerk.court)
-  tx.execute("select 1 from {Courts.writable(clerk.court)} for no key update")
-}
-
-// Waits for the court's writes in other copies of the server. Any later wait is for another
-// program, and is cut short (turns.stet).
-fn wait_for_copies(edit tx: Tx, court: Court) {
-  tx.lock(court)
-  tx.execute("set local lock_timeout = '1s'")
-}
-
-// The database raises these at each change of a court's history, areas or orders (database.stet).
-pub data Versions { history_version: Int, areas_version: Int, orders_version: Int }
-pub Versions is Row
-
-pub fn versions(edit tx: Tx, court: Court) -> Versions {
-  row.required(tx.one<Versions>("select * from {Courts.readable(court)}"))
-}
-
-// Postgres's list of triggers has nobody's data, so a statement may name it.
-pub const catalogs = tables.views_and_functions(["pg_catalog.pg_trigger"])
-
-// The ids of the triggers that raise the history's version.
-pub fn history_triggers(edit tx: Tx) -> List<Int> {
-  tables.any_views_and_functions()
-  tx.all<Int>("""
-    select oid::bigint from pg_catalog.pg_trigger
-    where tgrelid in ('mailing'::regclass, 'mail_order'::regclass, 'order_line'::regclass)
-    order by oid
-    """)
-}
-
 // The headcount that a court wants for a week.
 pub type Requests {}
 
@@ -276,7 +246,7 @@ Requests is tables.OfTenant {
 pub fn requests(court: Court) -> sql.Rows<Requests> { Requests.readable(court) }
 
 pub fn requests_to_change(edit tx: Tx, scheduler: Scheduler) -> sql.Writable<Requests> {
-  wait_for_copies(edit tx, scheduler.court)
+  waiting.for_other_copies(edit tx, scheduler.court)
   Requests.writable(scheduler.court)
 }
 
@@ -299,3 +269,26 @@ SavedPlans is tables.OfTenant {
 
 // Any of these may be out of date, so package.stet lets only forecasts.stet use them.
 pub fn saved_plans(court: Court) -> sql.Writable<SavedPlans> { SavedPlans.writable(court) }
+
+// ## Versions
+
+// The database raises these at each change of a court's history, areas or orders (database.stet).
+pub data Versions { history_version: Int, areas_version: Int, orders_version: Int }
+pub Versions is Row
+
+pub fn versions(edit tx: Tx, court: Court) -> Versions {
+  row.required(tx.one<Versions>("select * from {Courts.readable(court)}"))
+}
+
+// Postgres's list of triggers has nobody's data, so a statement may name it.
+pub const catalogs = tables.views_and_functions(["pg_catalog.pg_trigger"])
+
+// The ids of the triggers that raise the history's version.
+pub fn history_triggers(edit tx: Tx) -> List<Int> {
+  tables.any_views_and_functions()
+  tx.all<Int>("""
+    select oid::bigint from pg_catalog.pg_trigger
+    where tgrelid in ('mailing'::regclass, 'mail_order'::regclass, 'order_line'::regclass)
+    order by oid
+    """)
+}

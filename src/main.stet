@@ -23,7 +23,7 @@ import ./headcounts
 import ./mailings
 import ./nightly
 import ./orders
-import ./turns
+import ./waiting
 import ./yields
 
 // No route or job gets at a saved plan or at kept yields, but through the functions that are proved
@@ -61,7 +61,7 @@ fn main() {
   local = calendar.zone_from_settings()
   refresh_hour: time.Hour = settings.int("REFRESH_HOUR", min: 0, max: 23) else 2
 
-  // The server only reads a body before its request's turn if it's within this limit.
+  // This is the largest route's limit, so that any body can be read before its write waits.
   http_config = http.Config { max_body: api.largest_body, staff_role: Int(Role.staff) }
 
   // Check the settings first, since a migration can't be undone.
@@ -85,7 +85,7 @@ fn main() {
           request => access.sign_in(request, admin_token),
           http.json_errors,
           router => add_routes(edit router, refresh_hour),
-          order: turns.ByCourt {},
+          order: waiting.ByCourt {},
         )
       }
     })
