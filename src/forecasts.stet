@@ -13,7 +13,7 @@ import ./areas
 import ./calendar { Week }
 import ./expectation { Yield }
 import ./plan { Plan }
-import ./progress { History, Sent }
+import ./progress { OrderLine, ReturnRate }
 import ./yields
 
 pub fn add_routes(edit router: http.Router<Text>) {
@@ -52,37 +52,37 @@ fn basis_of(edit tx: Tx, court: Court, week: Week) -> Basis? {
   Basis { versions: access.versions(edit tx, court), headcount }
 }
 
-data SentTo is Row { area: Text, sent: Sent }
+data AreaLine is Row { area: Text, line: OrderLine }
 
-fn orders_by_area(edit tx: Tx, court: Court, week: Week) -> Map<Text, List<Sent>> {
-  rows = tx.all<SentTo>("""
+fn orders_by_area(edit tx: Tx, court: Court, week: Week) -> Map<Text, List<OrderLine>> {
+  rows = tx.all<AreaLine>("""
     select area, closed as is_closed, summonses, qualified,
       undeliverable + disqualified + excused + qualified as returned
     from {access.order_lines(court)} join {access.orders(court)} using (week, number)
     where week = {week}
     """)
 
-  var by_area = Map<Text, List<Sent>>()
-  for row in rows { by_area.get_or_insert(row.area, []).push(row.sent) }
+  var by_area = Map<Text, List<OrderLine>>()
+  for row in rows { by_area.get_or_insert(row.area, []).push(row.line) }
   by_area
 }
 
-fn to_plan(area: areas.Area, returns: yields.Returns?, orders: [Sent]) -> plan.Area {
-  history =
-    returns.map(all => History { mailed: all.mailed, returned: all.mailed - all.not_returned })
+fn to_plan(area: areas.Area, totals: yields.Totals?, orders: [OrderLine]) -> plan.Area {
+  rate =
+    totals.map(all => ReturnRate { mailed: all.mailed, returned: all.mailed - all.not_returned })
   plan.Area {
     name: area.name,
     population: area.population,
     addresses: area.eligible_addresses,
-    yield: returns.map(all => Yield { qualified: all.qualified, mailed: all.mailed }),
-    orders: progress.tally(orders, history else History {}),
+    yield: totals.map(all => Yield { qualified: all.qualified, mailed: all.mailed }),
+    orders: progress.tally(orders, rate else ReturnRate {}),
   }
 }
 
 fn work_out(edit tx: Tx, court: Court, week: Week, headcount: Headcount) -> Forecast {
   claim if succeeds { result.week == week and result.plan.headcount == headcount }
 
-  history = Map.of(yields.of_court(edit tx, court), returns => (copy returns.area, copy returns))
+  history = Map.of(yields.of_court(edit tx, court), totals => (copy totals.area, copy totals))
   orders = orders_by_area(edit tx, court, week)
   rows = tx.all<areas.Area>("select * from {access.areas(court)} order by code")
   by_code = Map.of(rows, area => {

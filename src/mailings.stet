@@ -9,7 +9,7 @@ import ./access { Clerk, Member }
 import ./api { Paging }
 import ./areas { Code }
 import ./calendar { Week }
-import ./shares { max_people }
+import ./shares { Count, max_people }
 
 pub fn add_routes(edit router: http.Router<Text>) {
   // A court begins by loading years of history.
@@ -21,17 +21,17 @@ pub fn add_routes(edit router: http.Router<Text>) {
   router.query("GET /courts/:court/mailings", list)
 }
 
-type Sent = Int where 1 <= it <= max_people
-type Returned = Int where 0 <= it <= max_people
+// A `Count`, but never zero.
+type Mailed = Int where 1 <= it <= max_people
 
 data Mailing is Json, Row {
   area: Code,
   week: Week,
-  mailed: Sent,
-  undeliverable: Returned,
-  disqualified: Returned,
-  excused: Returned,
-  qualified: Returned,
+  mailed: Mailed,
+  undeliverable: Count,
+  disqualified: Count,
+  excused: Count,
+  qualified: Count,
 }
   where undeliverable + disqualified + excused + qualified <= mailed,
     "has more returns than summonses"

@@ -15,7 +15,7 @@ import ./calendar { Week }
 import ./forecasts
 import ./headcounts
 import ./plan { Plan }
-import ./progress { Count }
+import ./shares { Count }
 
 pub fn add_routes(edit router: http.Router<Text>) {
   // Ordering works out a plan, and the largest court's orders have 1,000 lines each.
@@ -188,11 +188,17 @@ fn download(member: Member, edit tx: Tx, week: Week, number: Int) -> http.Respon
   sheets.download("summonses-{week}-order-{number}.csv", sheet)
 }
 
-data Counts is Json { undeliverable: Count, disqualified: Count, excused: Count, qualified: Count }
-data Returns is Json { closed: Bool, areas: Map<Text, Counts> }
+data AreaReturns is Json {
+  undeliverable: Count,
+  disqualified: Count,
+  excused: Count,
+  qualified: Count,
+}
 
-spec fn Line.counts(self) -> Counts {
-  Counts {
+data NewReturns is Json { closed: Bool, areas: Map<Text, AreaReturns> }
+
+spec fn Line.returns(self) -> AreaReturns {
+  AreaReturns {
     undeliverable: @undeliverable,
     disqualified: @disqualified,
     excused: @excused,
@@ -201,14 +207,14 @@ spec fn Line.counts(self) -> Counts {
 }
 
 // An area that's left out keeps its returns. If one area's are refused, none are saved.
-fn record_returns(clerk: Clerk, edit tx: Tx, week: Week, number: Int, returns: Returns) {
+fn record_returns(clerk: Clerk, edit tx: Tx, week: Week, number: Int, returns: NewReturns) {
   // The only lines that are saved are this order's, for areas that were named, with the returns
   // that were given for them.
   claim before Tx.insert_all<access.OrderLines, sql.OneOwner, LineRow>(_, _, items, _) {
     every row in items {
       row.week == week
         and row.number == number
-        and returns.areas.get(row.area) == some(row.line.counts())
+        and returns.areas.get(row.area) == some(row.line.returns())
     }
   }
 
@@ -220,7 +226,7 @@ fn record_returns(clerk: Clerk, edit tx: Tx, week: Week, number: Int, returns: R
 
   var rows = List<LineRow>()
   for code, before in order.areas {
-    Counts { undeliverable, disqualified, excused, qualified } =
+    AreaReturns { undeliverable, disqualified, excused, qualified } =
       returns.areas.get(code) else continue
     line = Line { summonses: before.summonses, undeliverable, disqualified, excused, qualified }
     if line.returned() > line.summonses { fail bad_area(code, "has more returns than summonses") }

@@ -4,8 +4,8 @@ import json { Json }
 import maps
 import ./allocation { Headcount }
 import ./expectation { Outlook, Yield, covers }
-import ./progress { Count, Tally }
-import ./shares { Addresses, Pool, Population, max_areas }
+import ./progress { Tally }
+import ./shares { Addresses, Count, Pool, Population, max_areas }
 
 // Its yield is none if it has never been mailed.
 pub data Area {

@@ -13,11 +13,14 @@ pub const max_people = 100_000_000
 pub type Population = Int where 1 <= it <= max_people
 pub type Addresses = Int where 0 <= it <= max_people
 
+// A number of summonses, or of those that came back in some way.
+pub type Count = Int where 0 <= it <= max_people
+
 // More may have been ordered than it has addresses, if those were lowered afterward.
-pub data Pool { population: Population, addresses: Addresses, ordered: Addresses = 0 }
+pub data Pool { population: Population, addresses: Addresses, ordered: Count = 0 }
 
 // How many more summonses the area can be sent.
-pub fn Pool.room(self) -> Addresses { max(@addresses - @ordered, 0) }
+pub fn Pool.room(self) -> Count { max(@addresses - @ordered, 0) }
 
 // A rate counts summonses per this many residents. That's fine enough that two areas reach their
 // next summons at the same rate only if they tie exactly.

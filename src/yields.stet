@@ -13,7 +13,7 @@ pub fn add_routes(edit router: http.Router<Text>) {
 }
 
 // An area's totals. Each kind of return, over `mailed`, is one of its yields.
-pub data Returns is Json, Row {
+pub data Totals is Json, Row {
   area: Text,
   mailed: Int,
   undeliverable: Int,
@@ -29,14 +29,14 @@ pub data Returns is Json, Row {
 //
 // So are the triggers, since a version only stands for the rows while they're watching. Restoring a
 // dump makes them anew once their tables are full, which ends any entry from before or during it.
-data History is Json { version: Int, triggers: List<Int> }
+data CacheKey is Json { version: Int, triggers: List<Int> }
 
-History is cached.Question<Court> {
+CacheKey is cached.Question<Court> {
   name = "yields"
   ttl = forever
   ends_at_changes = false
-  fn answer(self, court: Court, edit tx: Tx) -> List<Returns> {
-    tx.all<Returns>("""
+  fn answer(self, court: Court, edit tx: Tx) -> List<Totals> {
+    tx.all<Totals>("""
       select area, sum(mailed)::bigint as mailed, sum(undeliverable)::bigint as undeliverable,
         sum(disqualified)::bigint as disqualified, sum(excused)::bigint as excused,
         sum(qualified)::bigint as qualified,
@@ -55,19 +55,19 @@ History is cached.Question<Court> {
 }
 
 // Leaves out any area that has never been mailed.
-pub fn of_court(edit tx: Tx, court: Court) -> List<Returns> {
+pub fn of_court(edit tx: Tx, court: Court) -> List<Totals> {
   // The cache is asked, and only for the version of this court's history that the transaction sees.
-  claim if succeeds { cached.get<History, Court> returned _ }
-  claim before cached.get<History, Court>(_, owner, question) {
+  claim if succeeds { cached.get<CacheKey, Court> returned _ }
+  claim before cached.get<CacheKey, Court>(_, owner, question) {
     identical(owner, court) and any access.versions(_, whose) returned versions {
       identical(whose, court) and question.version == versions.history_version
     }
   }
 
   version = access.versions(edit tx, court).history_version
-  cached.get(edit tx, court, History { version, triggers: access.history_triggers(edit tx) })
+  cached.get(edit tx, court, CacheKey { version, triggers: access.history_triggers(edit tx) })
 }
 
-data Yields is Json { areas: List<Returns> }
+data Yields is Json { areas: List<Totals> }
 
 fn show(member: Member, edit tx: Tx) -> Yields { Yields { areas: of_court(edit tx, member.court) } }
