@@ -31,7 +31,11 @@ pub Forecast is Json { is_saved = true }
 // it does no harm if new returns arrive between working one out and saving it.
 data Basis is Row { versions: Versions, headcount: Headcount }
 
-pub type Stamped { basis: Basis, pub readonly forecast: Forecast }
+// A week's plan, stamped with the basis that it was worked out from. It's saved just as it is.
+pub type Stamped { week: Week, basis: Basis, forecast: json.AsText<Forecast> }
+Stamped is Row
+
+pub fn Stamped.is_short(self) -> Bool { @forecast.value.plan.status is :short }
 
 // It's none if the week has no headcount.
 fn basis_of(edit tx: Tx, court: Court, week: Week) -> Basis? {
@@ -102,66 +106,62 @@ spec fn is_worked_out(forecast: Forecast, court: Court, week: Week, basis: Basis
 }
 
 pub fn afresh(edit tx: Tx, court: Court, week: Week) -> Stamped? {
-  // A plan is stamped with the basis that the transaction which worked it out saw.
+  // A plan is stamped with the basis that the transaction which worked it out saw, and with its
+  // own week.
   claim if succeeds and result is some(stamped) {
     any basis_of(_, whose, when) returned some(basis) {
       identical(whose, court)
         and when == week
         and stamped.basis == basis
-        and is_worked_out(stamped.forecast, court, week, basis)
+        and stamped.week == week
+        and stamped.forecast.value.week == week
+        and is_worked_out(stamped.forecast.value, court, week, basis)
     }
   }
 
   basis = try basis_of(edit tx, court, week)
-  Stamped { basis, forecast: work_out(edit tx, court, week, basis.headcount) }
+  Stamped { week, basis, forecast: json.AsText(work_out(edit tx, court, week, basis.headcount)) }
 }
-
-data Saved is Row { week: Week, basis: Basis, forecast: json.AsText<Forecast> }
 
 pub fn save(edit tx: Tx, court: Court, stamped: Stamped) {
   // It keeps that stamp and its week, however the court's basis has moved on since.
-  claim before Tx.insert<access.SavedPlans, sql.OneOwner, Saved>(_, _, row) {
-    row.basis == stamped.basis
-      and row.week == stamped.forecast.week
-      and identical(row.forecast.value, stamped.forecast)
+  claim before Tx.insert<access.SavedPlans, sql.OneOwner, Stamped>(_, _, row) {
+    identical(row, stamped)
   }
 
   // That's how it's saved, unless the week has no headcount.
   claim if succeeds {
-    Tx.insert<access.SavedPlans, sql.OneOwner, Saved> called or basis_of returned none
+    Tx.insert<access.SavedPlans, sql.OneOwner, Stamped> called or basis_of returned none
   }
 
-  week = stamped.forecast.week
+  week = stamped.week
   if basis_of(edit tx, court, week) is none { return }  // The headcount has just been withdrawn.
 
   plans = access.saved_plans(court)
   tx.execute("delete from {plans} where week = {week}")
-  tx.insert(plans, Saved { week, basis: stamped.basis, forecast: json.AsText(stamped.forecast) })
+  tx.insert(plans, stamped)
 }
 
 // Another program may have written these columns, so they're read as whatever they can hold.
-data Stored is Row { versions: Versions, headcount: Int, forecast: Text }
+data UncheckedRow is Row { versions: Versions, headcount: Int, forecast: Text }
 
 // A plan that can't be read counts as none, since it can be worked out again.
-fn last_saved(edit tx: Tx, court: Court, week: Week) -> Saved? {
-  // It has the stamp that it was stored with.
-  claim if succeeds and result is some(saved) {
-    any Tx.one<Stored> returned some(stored) {
-      saved.basis.versions == stored.versions and saved.basis.headcount == stored.headcount
+fn saved_with(edit tx: Tx, court: Court, week: Week, basis: Basis) -> Forecast? {
+  // It comes from a row that's stamped with this basis.
+  claim if succeeds and result is not none {
+    any Tx.one<UncheckedRow> returned some(row) {
+      row.versions == basis.versions and row.headcount == basis.headcount
     }
   }
 
-  stored = try tx.one<Stored>("select * from {access.saved_plans(court)} where week = {week}")
-  basis = Basis { versions: stored.versions, headcount: try Headcount.of(stored.headcount) }
-  Saved { week, basis, forecast: json.AsText(try json.try_decode<Forecast>(stored.forecast)) }
+  row = try tx.one<UncheckedRow>("select * from {access.saved_plans(court)} where week = {week}")
+  if row.versions != basis.versions or row.headcount != basis.headcount { return none }
+  json.try_decode<Forecast>(row.forecast)
 }
 
 spec fn is_saved_with(forecast: Forecast, court: Court, week: Week, basis: Basis) -> Bool {
-  any last_saved(_, whose, when) returned some(saved) {
-    identical(whose, court)
-      and when == week
-      and saved.basis == basis
-      and identical(saved.forecast.value, forecast)
+  any saved_with(_, whose, when, stamp) returned some(saved) {
+    identical(whose, court) and when == week and stamp == basis and identical(saved, forecast)
   }
 }
 
@@ -177,11 +177,7 @@ pub fn current(edit tx: Tx, court: Court, week: Week) -> Forecast {
   }
 
   basis = error.found(basis_of(edit tx, court, week))
-  if last_saved(edit tx, court, week) is some(found) and found.basis == basis {
-    return found.forecast.value
-  }
-
-  work_out(edit tx, court, week, basis.headcount)
+  saved_with(edit tx, court, week, basis) else work_out(edit tx, court, week, basis.headcount)
 }
 
 fn show(member: Member, edit tx: Tx, week: Week) -> Forecast {

@@ -46,7 +46,7 @@ fn work_out(court: Court, job: jobs.Job<Refresh>) -> Stamped? {
 fn save(court: Court, edit tx: Tx, refresh: Refresh, found: Stamped?) {
   stamped = found else return
   forecasts.save(edit tx, court, stamped)
-  if stamped.forecast.plan.status is :short {
+  if stamped.is_short() {
     tx.log_after_commit("court {court.id} is short of jurors for the week of {refresh.week}")
   }
 }
