@@ -10,5 +10,5 @@ limits src/main.stet
   only src/nightly may use src/access.every_courts_weeks_after
   only src/waiting may use src/access.works_for
   only src/access may use src/waiting.for_other_copies, src/waiting.for_courts_row
-  only src/forecasts may use src/access.saved_plans
+  only src/saved_plans may use src/access.saved_plans, src/forecasts.work_out
   nobody may use db.unchecked

@@ -18,17 +18,18 @@ import ./areas
 import ./calendar
 import ./courts
 import ./database
-import ./forecasts
 import ./headcounts
 import ./mailings
 import ./nightly
 import ./orders
+import ./plan_routes
+import ./saved_plans
 import ./waiting
 import ./yields
 
 // No route or job gets at a saved plan or at kept yields, but through the functions that are proved
 // to compare their versions.
-claim never uses access.saved_plans except [forecasts.current, forecasts.save]
+claim never uses access.saved_plans except [saved_plans.current, saved_plans.save]
 claim never uses cached.get except [yields.of_court]
 
 fn add_routes(edit router: http.Router<Text>, refresh_hour: time.Hour) {
@@ -40,7 +41,7 @@ fn add_routes(edit router: http.Router<Text>, refresh_hour: time.Hour) {
     mailings.add_routes(edit group)
     yields.add_routes(edit group)
     headcounts.add_routes(edit group)
-    forecasts.add_routes(edit group)
+    plan_routes.add_routes(edit group)
     orders.add_routes(edit group)
   })
 

@@ -10,7 +10,7 @@ import server/jobs
 import server/jobs_sql
 import ./access { Court }
 import ./calendar { Week }
-import ./forecasts { Stamped }
+import ./saved_plans { Stamped }
 
 pub fn add_work(edit router: http.Router<Text>, hour: time.Hour) {
   router.background(() => {
@@ -40,12 +40,12 @@ fn queue_upcoming_weeks(edit tx: Tx) {
 
 // This only reads, so that it can use the cached yields.
 fn work_out(court: Court, job: jobs.Job<Refresh>) -> Stamped? {
-  db.snapshot(tx => forecasts.afresh(edit tx, court, job.value.week))
+  db.snapshot(tx => saved_plans.afresh(edit tx, court, job.value.week))
 }
 
 fn save(court: Court, edit tx: Tx, refresh: Refresh, found: Stamped?) {
   stamped = found else return
-  forecasts.save(edit tx, court, stamped)
+  saved_plans.save(edit tx, court, stamped)
   if stamped.is_short() {
     tx.log_after_commit("court {court.id} is short of jurors for the week of {refresh.week}")
   }

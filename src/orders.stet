@@ -12,9 +12,9 @@ import ./access { Clerk, Court, Member }
 import ./api { Paging }
 import ./areas
 import ./calendar { Week }
-import ./forecasts
 import ./headcounts
 import ./plan { Plan }
+import ./saved_plans
 import ./shares { Count }
 
 pub fn add_routes(edit router: http.Router<Text>) {
@@ -86,7 +86,7 @@ fn place(clerk: Clerk, edit tx: Tx, week: Week, new: NewOrder) -> http.Noted<db.
   }
 
   claim before Tx.insert_all<access.OrderLines, sql.OneOwner, LineRow>(_, _, items, _) {
-    any forecasts.current(_, whose, when) returned forecast {
+    any saved_plans.current(_, whose, when) returned forecast {
       identical(whose, clerk.court)
         and when == week
         and forecast.plan.total == new.total
@@ -98,7 +98,7 @@ fn place(clerk: Clerk, edit tx: Tx, week: Week, new: NewOrder) -> http.Noted<db.
 
   headcounts.refuse_if_begun(week)
   (orders, lines) = access.orders_to_change(edit tx, clerk)
-  top_up = forecasts.current(edit tx, clerk.court, week).plan
+  top_up = saved_plans.current(edit tx, clerk.court, week).plan
   if top_up.total != new.total {
     fail error.conflict("that isn't the plan's total", code: "plan_changed")
   }
