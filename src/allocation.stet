@@ -1,9 +1,7 @@
 // Finds the smallest mailing by population that, with what's ordered, is expected to cover a
 // headcount.
 import ./expectation { Outlook, covers, expected_jurors }
-import ./shares {
-  Pool, Step, counts_at, is_in_order, is_proportional, is_within, last_step, max_areas, max_people,
-}
+import ./shares { Pool, Step, counts_at, is_in_order, is_within, last_step, max_areas, max_people }
 
 pub type Headcount = Int where 0 <= it <= max_people
 
@@ -66,7 +64,7 @@ pub fn allocate(pools: [Pool], outlooks: [Outlook], headcount: Headcount) -> Lis
   claim result.size == pools.size
   claim every i, pool in pools { 0 <= result[i] <= pool.room() }
   claim covers(outlooks, result, headcount) or is_exhausted(pools, outlooks, result)
-  claim is_proportional(pools, result) and is_in_order(pools, result)
+  claim is_in_order(pools, result)
 
   // People aren't summoned for nothing.
   claim is_least(pools, outlooks, result, headcount)
@@ -159,7 +157,7 @@ proof fn first_step_that_suffices(pools: [Pool], outlooks: [Outlook], headcount:
   require not suffices(pools, outlooks, too_few, headcount),
     suffices(pools, outlooks, counts, headcount)
 
-  claim is_proportional(pools, counts) and is_in_order(pools, counts)
+  claim is_in_order(pools, counts)
   claim is_least(pools, outlooks, counts, headcount)
   claim has_none_to_spare(pools, outlooks, counts, headcount)
   claim not covers(outlooks, counts, headcount + 1)

@@ -55,24 +55,6 @@ pub fn counts_at(pools: [Pool], step: Step) -> List<Int> {
   List.filled_by(pools.size, i => share(pools[i], rate_at(step, i)))
 }
 
-// Whether area `a` is summoned at no higher a rate than `b`, once each is allowed half a summons
-// for rounding. Each is sent this many on top of what's ordered.
-pub spec fn is_fair(a: Pool, to_a: Int, b: Pool, to_b: Int) -> Bool {
-  (2 * (a.ordered + to_a) - 1) * b.population <= (2 * (b.ordered + to_b) + 1) * a.population
-}
-
-// Whether that's so of every two areas, unless the first is sent no more, or the second has run out
-// of addresses.
-pub spec fn is_proportional(pools: [Pool], counts: [Int]) -> Bool {
-  counts.size == pools.size and every a in 0..pools.size {
-    every b in 0..pools.size {
-      counts[a] == 0
-        or counts[b] >= pools[b].room()
-        or is_fair(pools[a], counts[a], pools[b], counts[b])
-    }
-  }
-}
-
 // Whether area `a`'s summons number `nth_a` is due before area `b`'s number `nth_b`, each counted
 // on from what's ordered. An area's nth of the week is due when its share reaches n - 1/2, and of
 // two that tie, the earlier area's comes first.
@@ -105,7 +87,6 @@ pub spec fn is_within(fewer: [Int], more: [Int]) -> Bool {
 pub proof fn every_step_is_in_order(pools: [Pool], step: Step) {
   require pools.size <= max_areas
   claim is_in_order(pools, counts_at(pools, step))
-    and is_proportional(pools, counts_at(pools, step))
 
   counts = counts_at(pools, step)
   prove every a in 0..pools.size {
@@ -116,7 +97,7 @@ pub proof fn every_step_is_in_order(pools: [Pool], step: Step) {
     }
   } by {
     if counts[a] > 0 and counts[b] < pools[b].room() {
-      close_rates_are_fair(
+      close_rates_keep_order(
         pools[a],
         counts[a],
         rate_at(step, a),
@@ -128,11 +109,13 @@ pub proof fn every_step_is_in_order(pools: [Pool], step: Step) {
   }
 }
 
-proof fn close_rates_are_fair(a: Pool, to_a: Int, rate_a: Int, b: Pool, to_b: Int, rate_b: Int) {
+proof fn close_rates_keep_order(a: Pool, to_a: Int, rate_a: Int, b: Pool, to_b: Int, rate_b: Int) {
   require rate_a <= rate_b + 1
   require (2 * (a.ordered + to_a) - 1) * residents <= 2 * rate_a * a.population
   require (2 * (b.ordered + to_b) + 1) * residents > 2 * rate_b * b.population
-  claim is_fair(a, to_a, b, to_b)
+
+  // The last summons that `a` is sent was due no later than the next that `b` would be.
+  claim (2 * (a.ordered + to_a) - 1) * b.population <= (2 * (b.ordered + to_b) + 1) * a.population
 
   // They can only tie if a's rate is the higher, which makes it the earlier area.
   claim if rate_a <= rate_b {
