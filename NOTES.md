@@ -29,19 +29,17 @@
 **Areas and mailings**
 - An area's code has up to 40 ASCII letters, digits, `-` and `_`, and doesn't begin with `-`. Its
   case matters.
-- A court may have 1,000 areas, and headcounts up to 260 weeks ahead.
 - No count that's entered may be over 100 million, apart from an order's total. No batch of mailings
   or returns may be over 1 MiB, and no other body over 64 KiB.
-- An area with recorded mailings can't be removed. If it's in an order too, the reason given is
-  `has_orders`. To stop mailing it, set its addresses to zero.
+- To stop mailing an area that can't be removed, set its addresses to zero.
 - A mailing's week is the one in which it went out, so it has to have begun. A headcount's week is
-  the one in which the jurors serve, and it can't be changed once that has begun.
+  the one in which the jurors serve.
 - A batch of mailings is saved whole or not at all. It may name an area's week only once, and no
   mailing may have more returns than summonses.
 
 **Plans**
 - A yield is qualified returns over summonses *mailed*, so those that never come back lower it. A
-  recorded mailing counts at once, even before its returns are in, and however old it is.
+  recorded mailing counts at once, even before its returns are in.
 - An area with no history has a yield of zero. It's still sent its share, but only jurors who have
   qualified are counted from it. A court with no history is short, and mails nothing. One with no
   areas is short too, and has none to name.
@@ -49,8 +47,7 @@
 - Each court has its own areas, and an area's eligible addresses limit each week by itself.
 - A plan isn't a record of what was mailed. Even a past week's follows today's history and areas, and
   none is frozen at a cutoff.
-- The nightly pass refreshes every week that hasn't begun, and logs each short one. If the server was
-  down at its hour, it runs at the next start.
+- The nightly pass logs each short week. If the server was down at its hour, it runs at the next start.
 
 **Orders**
 - Only the plan's total is compared when it's ordered. If the areas' counts have moved but their
@@ -73,4 +70,4 @@
 **Accounts**
 - Staff see a court's data only if they have a duty there. Whoever has none gets 404.
 - Staff are wholly trusted. They can give themselves a duty, or take any token but account 1's.
-  Accounts can't be removed, and an issued token ends only when its account is given another.
+  Accounts can't be removed, and a token doesn't expire.
