@@ -2,8 +2,8 @@
 // functions, and the library adds the owner's condition, so a handler can't forget it. Those named
 // `…_to_change` first take the court's locks, which waiting.stet explains.
 //
-// No other module may name a table, so this one also reads a court's versions and the ids of the
-// triggers that raise them, which tell whether kept yields and saved plans are out of date.
+// Since no other module may name a table, this one also reads a court's versions, and the ids of
+// the triggers that raise them. Those tell whether kept yields and saved plans are out of date.
 
 import error
 import json { Json }
@@ -267,7 +267,7 @@ SavedPlans is tables.OfTenant {
   tenant_column = "court_id"
 }
 
-// Any of these may be out of date, so package.stet lets only forecasts.stet use them.
+// Any of these may be out of date, so package.stet lets only saved_plans.stet use them.
 pub fn saved_plans(court: Court) -> sql.Writable<SavedPlans> { SavedPlans.writable(court) }
 
 // ## Versions

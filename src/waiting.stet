@@ -7,7 +7,7 @@
 // 4. A clerk's then locks the court's row.
 //
 // `ByCourt` takes the first two for every route. access.stet takes the others before it hands out
-// a table to change.
+// a table to change. The two modules import each other, because only that one may name a table.
 import error
 import sql
 import tasks
